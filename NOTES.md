@@ -1,0 +1,24 @@
+# Notes
+
+## Open questions about the spec
+- **When does a layer's life begin?** Bins are often filled a layer at a time, so it begins at the
+  layer's own first reading, and field or truck time before that isn't known. A layer whose log
+  starts long after the bin's is pointed out, in case its grain was already there.
+- **May a correction lower the used share?** The program saves nothing, and works from the files at
+  each run. Rule 2 holds as time passes and new readings are added. Editing the table, changing the
+  gap limit or entering a reading for a time that's already been reported on rewrites the past, and
+  can move the share either way.
+- **Which layer is the worst?** The one that runs out first, even if another has used more so far.
+- **How fast does grain spoil above the table?** Nothing says, so it's charged at the table's
+  shortest life, with a warning that the real loss may be faster.
+
+## Rules that must always hold
+1. Every stretch of time uses its share of a layer's life: ten days in conditions that allow forty
+   use a quarter.
+2. Life that's been used stays used. The used share never falls, and a spent layer stays spent.
+3. Warmer or wetter grain never gets more days than cooler or drier grain.
+4. Gaps in the log and readings beyond the table are pointed out, and are never free.
+5. The days left are what the unused share lasts if the latest conditions hold, and no more.
+6. A bin is judged by its worst layer.
+
+## Other rules
