@@ -22,3 +22,4 @@
 6. A bin is judged by its worst layer.
 
 ## Other rules
+- A table entry is from 0.1 to 100,000 days, with at most one decimal place.

@@ -1,0 +1,132 @@
+// The farmer's table of safe storage days, and how to read between and beyond its entries.
+import ./conditions { Conditions, Moisture, Temperature, is_no_worse }
+
+pub type Days = Decimal(1)
+
+// The upper limit keeps the rounding of a whole life to less than a minute.
+pub type SafeDays = Days where 0.1 <= it <= 100_000
+
+// There's a row for each temperature and a column for each moisture.
+pub data StorageTable {
+  temperatures: List<Temperature>,
+  moistures: List<Moisture>,
+  days: List<List<SafeDays>>,
+} where is_well_formed(temperatures, moistures, days)
+
+// The headings rise, the grid is full, and no warmer or wetter entry allows more days.
+fn is_well_formed(
+  temperatures: [Temperature],
+  moistures: [Moisture],
+  days: [List<SafeDays>],
+) -> Bool {
+  rows = temperatures.size
+  columns = moistures.size
+  rows > 0
+    and columns > 0
+    and days.size == rows
+    and every row in 0..rows { days[row].size == columns }
+    and every row in 1..rows { temperatures[row - 1] < temperatures[row] }
+    and every column in 1..columns { moistures[column - 1] < moistures[column] }
+    and every row in 1..rows {
+      every column in 0..columns { days[row][column] <= days[row - 1][column] }
+    }
+    and every row in 0..rows {
+      every column in 1..columns { days[row][column] <= days[row][column - 1] }
+    }
+}
+
+// The entry for the warmest and wettest grain.
+pub fn StorageTable.shortest_life(self) -> SafeDays {
+  @days[@temperatures.size - 1][@moistures.size - 1]
+}
+
+// Conditions between entries count as the next warmer row and the next wetter column.
+pub fn StorageTable.safe_days(self, conditions: Conditions) -> SafeDays {
+  // An entry of the table reads as it was written.
+  claim every row, temperature in @temperatures {
+    every column, moisture in @moistures {
+      if conditions == (Conditions { temperature, moisture }) { result == @days[row][column] }
+    }
+  }
+
+  // Grain above the table gets the table's shortest life.
+  claim if @temperatures.all(t => t < conditions.temperature)
+      or @moistures.all(m => m < conditions.moisture) {
+    result == @shortest_life()
+  }
+
+  @entry(@row_for(conditions.temperature), @column_for(conditions.moisture))
+}
+
+// For time that nobody measured, this reads one row warmer and one column wetter than `safe_days`.
+pub fn StorageTable.gap_days(self, conditions: Conditions) -> SafeDays {
+  @entry(@row_for(conditions.temperature) + 1, @column_for(conditions.moisture) + 1)
+}
+
+fn StorageTable.row_for(self, temperature: Temperature) -> Size {
+  @temperatures.find_where(heading => heading >= temperature) else @temperatures.size
+}
+
+fn StorageTable.column_for(self, moisture: Moisture) -> Size {
+  @moistures.find_where(heading => heading >= moisture) else @moistures.size
+}
+
+// Past the warm or the wet edge, the nearest entry would be too generous by an unknown amount, so
+// this takes the worst that the table has.
+fn StorageTable.entry(self, row: Size, column: Size) -> SafeDays {
+  if row < @temperatures.size and column < @moistures.size {
+    @days[row][column]
+  } else {
+    @shortest_life()
+  }
+}
+
+// Warmer or wetter grain never gets more days, whether it's on, between or beyond the entries.
+pub proof fn worse_grain_never_lasts_longer(
+  storage: StorageTable,
+  mild: Conditions,
+  harsh: Conditions,
+) {
+  require is_no_worse(mild, harsh)
+
+  claim storage.safe_days(harsh) <= storage.safe_days(mild)
+  claim storage.gap_days(harsh) <= storage.gap_days(mild)
+
+  (row, column) = (storage.row_for(mild.temperature), storage.column_for(mild.moisture))
+  (warmer, wetter) = (storage.row_for(harsh.temperature), storage.column_for(harsh.moisture))
+  entries_fall(storage, row, column, warmer, wetter)
+  entries_fall(storage, row + 1, column + 1, warmer + 1, wetter + 1)
+}
+
+// Not measuring never buys time.
+pub proof fn gaps_never_last_longer(storage: StorageTable, conditions: Conditions) {
+  claim storage.gap_days(conditions) <= storage.safe_days(conditions)
+
+  (row, column) = (storage.row_for(conditions.temperature), storage.column_for(conditions.moisture))
+  entries_fall(storage, row, column, row + 1, column + 1)
+}
+
+proof fn entries_fall(storage: StorageTable, row: Size, column: Size, warmer: Size, wetter: Size) {
+  require row <= warmer and column <= wetter
+
+  claim storage.entry(warmer, wetter) <= storage.entry(row, column)
+
+  (rows, columns) = (storage.temperatures.size, storage.moistures.size)
+  if row < rows and column < columns {
+    grid_falls(storage, row, column, rows - 1, columns - 1)
+    if warmer < rows and wetter < columns { grid_falls(storage, row, column, warmer, wetter) }
+  }
+}
+
+proof fn grid_falls(storage: StorageTable, row: Size, column: Size, warmer: Size, wetter: Size) {
+  require row <= warmer < storage.temperatures.size and column <= wetter < storage.moistures.size
+
+  claim storage.days[warmer][wetter] <= storage.days[row][column]
+  decreases warmer + wetter
+
+  if row < warmer {
+    grid_falls(storage, row, column, warmer - 1, wetter)
+  } else if column < wetter {
+    grid_falls(storage, row, column, warmer, wetter - 1)
+  }
+}
