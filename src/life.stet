@@ -1,0 +1,70 @@
+// The arithmetic of using up a storage life. It's all in whole numbers, so that a stretch costs the
+// same however it's divided, and what has to be rounded is rounded against the grain.
+import ./storage_table { SafeDays }
+
+pub const whole_life = 1_000_000_000_000_000_000
+pub const minutes_per_day = 24 * 60
+
+// A share of a life, out of `whole_life`.
+pub type Share = Int where 0 <= it <= whole_life
+
+pub fn in_minutes(days: SafeDays) -> Int { days.units * (minutes_per_day / 10) }
+
+// The share that one minute uses, in conditions that allow this many days.
+pub fn rate(days: SafeDays) -> Share {
+  // No minute is free.
+  claim result > 0
+
+  // It's the exact share, rounded up.
+  claim (result - 1) * in_minutes(days) < whole_life <= result * in_minutes(days)
+
+  whole_life.ceil_div(in_minutes(days))
+}
+
+// `minutes_lasted` stops counting when the life is spent, so it tells when that happened.
+pub type Life { pub readonly used: Share, pub readonly minutes_lasted: Size }
+
+pub fn Life.new() -> Life { Life { used: 0, minutes_lasted: 0 } }
+
+pub fn Life.is_spent(self) -> Bool { @used == whole_life }
+
+// How long the rest of this life lasts, in conditions that allow this many days.
+pub fn Life.minutes_left(self, days: SafeDays) -> Size {
+  claim (result == 0) == @is_spent()
+
+  // The life runs out during the last of those minutes.
+  claim @used + (result - 1) * rate(days) < whole_life <= @used + result * rate(days)
+
+  // No forecast is longer than the table allows for fresh grain.
+  claim result <= in_minutes(days)
+
+  (whole_life - @used).ceil_div(rate(days))
+}
+
+// The life after some more minutes in conditions that allow this many days.
+pub fn Life.after(self, minutes: Size, days: SafeDays) -> Life {
+  claim result.used == min(@used + minutes * rate(days), whole_life)
+  claim result.minutes_lasted == @minutes_lasted + min(minutes, @minutes_left(days))
+
+  // Life that's been used stays used, and any time at all costs something until it's spent.
+  claim result.used >= @used
+  claim if minutes > 0 { result.used > @used or result.is_spent() }
+
+  left = @minutes_left(days)
+  if minutes >= left {
+    return Life { used: whole_life, minutes_lasted: @minutes_lasted + left }
+  }
+
+  Life { used: @used + minutes * rate(days), minutes_lasted: @minutes_lasted + minutes }
+}
+
+pub proof fn shorter_lives_go_faster(shorter: SafeDays, longer: SafeDays) {
+  require shorter <= longer
+
+  claim rate(shorter) >= rate(longer)
+}
+
+// Rounding takes no minute from the table's days, and adds none.
+pub proof fn fresh_grain_lasts_its_days(days: SafeDays) {
+  claim Life.new().minutes_left(days) == in_minutes(days)
+}
