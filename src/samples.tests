@@ -1,5 +1,7 @@
 // Data that the tests of several modules share.
 import ./conditions { Conditions, Moisture, Temperature }
+import ./layer { Layer, Policy, Reading }
+import ./life { minutes_per_day }
 import ./storage_table { StorageTable }
 
 pub fn sample_table() -> StorageTable {
@@ -12,4 +14,18 @@ pub fn sample_table() -> StorageTable {
 
 pub fn grain(temperature: Temperature, moisture: Moisture) -> Conditions {
   Conditions { temperature, moisture }
+}
+
+pub const day = minutes_per_day
+
+pub fn sample_policy() -> Policy { Policy { storage: sample_table(), gap_limit: 14 * day } }
+
+// Each reading is a day's number, a temperature and a moisture.
+pub fn layer_of(name: Str, readings: [(Int, Temperature, Moisture)]) -> Layer {
+  Layer {
+    name,
+    readings: readings.map(((number, temperature, moisture)) => {
+      Reading { time: number * day, conditions: grain(temperature, moisture) }
+    }),
+  }
 }

@@ -1,0 +1,127 @@
+// Charges a layer of grain for each stretch of its log.
+import ./conditions { Conditions, is_no_worse }
+import ./life { Life, rate, shorter_lives_go_faster, whole_life }
+import ./storage_table { StorageTable, gaps_never_last_longer, worse_grain_never_lasts_longer }
+import ./wall_time { WallTime }
+
+part proofs/layer
+
+pub data Reading { time: WallTime, conditions: Conditions }
+
+pub data Layer { name: Text, readings: List<Reading> }
+  where readings.size > 0, every i in 1..readings.size { readings[i - 1].time < readings[i].time }
+
+// How time is charged. A reading is good for `gap_limit` minutes, and the rest of the wait for the
+// next one is a gap.
+pub data Policy { storage: StorageTable, gap_limit: Size }
+
+pub fn Layer.start(self) -> WallTime { @readings[0].time }
+pub fn Layer.latest(self) -> Reading { @readings[@readings.size - 1] }
+
+// What a stretch with no reading inside it costs.
+spec fn stretch_cost(policy: Policy, minutes: Int, conditions: Conditions) -> Int {
+  min(minutes, policy.gap_limit) * rate(policy.storage.safe_days(conditions))
+    + max(minutes - policy.gap_limit, 0) * rate(policy.storage.gap_days(conditions))
+}
+
+// What all the stretches between a layer's first `count` readings cost.
+spec fn logged_cost(policy: Policy, readings: [Reading], count: Int) -> Int {
+  if count < 2 or count > readings.size { return 0 }
+  (from, to) = (readings[count - 2], readings[count - 1])
+  logged_cost(policy, readings, count - 1)
+    + stretch_cost(policy, to.time - from.time, from.conditions.worst_with(to.conditions))
+}
+
+fn Policy.charge(self, life: Life, minutes: Size, conditions: Conditions) -> Life {
+  claim result.used == min(life.used + stretch_cost(self, minutes, conditions), whole_life)
+  claim result.minutes_lasted <= life.minutes_lasted + minutes
+
+  covered = min(minutes, @gap_limit)
+  life
+    .after(covered, @storage.safe_days(conditions))
+    .after(minutes - covered, @storage.gap_days(conditions))
+}
+
+// Nobody knows when the grain changed between two readings, so the whole stretch is charged at the
+// worst of both. The time since the latest reading is charged at that reading.
+pub fn Layer.life_at(self, policy: Policy, now: WallTime) -> Life {
+  require @latest().time <= now
+
+  claim never panics
+  claim result.used == min(
+    logged_cost(policy, @readings, @readings.size)
+      + stretch_cost(policy, now - @latest().time, @latest().conditions),
+    whole_life,
+  )
+
+  var life = Life.new()
+  for i in 1..@readings.size {
+    invariant life.minutes_lasted <= @readings[i - 1].time - @start()
+    invariant life.used == min(logged_cost(policy, @readings, i), whole_life)
+
+    (from, to) = (@readings[i - 1], @readings[i])
+    life = policy.charge(life, to.time - from.time, from.conditions.worst_with(to.conditions))
+  }
+
+  policy.charge(life, now - @latest().time, @latest().conditions)
+}
+
+// Take a layer at one time, and again later, with whatever readings came in meanwhile.
+pub proof fn used_life_stays_used(
+  policy: Policy,
+  earlier: Layer,
+  then: WallTime,
+  later: Layer,
+  now: WallTime,
+) {
+  require earlier.latest().time <= then <= now and later.latest().time <= now
+  require later.readings.size >= earlier.readings.size
+  require every i, reading in later.readings {
+    if i < earlier.readings.size { reading == earlier.readings[i] } else { reading.time >= then }
+  }
+
+  claim later.life_at(policy, now).used >= earlier.life_at(policy, then).used
+  claim if earlier.life_at(policy, then).is_spent() { later.life_at(policy, now).is_spent() }
+
+  count = earlier.readings.size
+  same_readings_cost_the_same(policy, earlier.readings, later.readings, count)
+  last = earlier.latest()
+  if later.readings.size == count {
+    cost_grows(policy, then - last.time, last.conditions, now - last.time, last.conditions)
+  } else {
+    next = later.readings[count]
+    cost_grows(
+      policy,
+      then - last.time,
+      last.conditions,
+      next.time - last.time,
+      last.conditions.worst_with(next.conditions),
+    )
+    logged_cost_grows(policy, later, count + 1, later.readings.size)
+    cost_grows(
+      policy,
+      0,
+      later.latest().conditions,
+      now - later.latest().time,
+      later.latest().conditions,
+    )
+  }
+}
+
+// If the grain was never warmer or wetter than the readings on either side of a stretch, gap or
+// not, the stretch costs at least what the table says for the grain's true conditions.
+pub proof fn no_stretch_is_undercharged(
+  policy: Policy,
+  life: Life,
+  minutes: Size,
+  charged: Conditions,
+  actual: Conditions,
+) {
+  require is_no_worse(actual, charged)
+
+  claim if policy.charge(life, minutes, charged) returns after {
+    after.used >= min(life.used + minutes * rate(policy.storage.safe_days(actual)), whole_life)
+  }
+
+  cost_covers(policy, minutes, charged, actual)
+}

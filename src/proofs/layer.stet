@@ -1,0 +1,59 @@
+// The lemmas behind the claims in layer.stet.
+part of layer
+
+proof fn cost_grows(
+  policy: Policy,
+  shorter: Int,
+  mild: Conditions,
+  longer: Int,
+  harsh: Conditions,
+) {
+  require 0 <= shorter <= longer and is_no_worse(mild, harsh)
+
+  claim 0 <= stretch_cost(policy, shorter, mild) <= stretch_cost(policy, longer, harsh)
+
+  worse_grain_never_lasts_longer(policy.storage, mild, harsh)
+  shorter_lives_go_faster(policy.storage.safe_days(harsh), policy.storage.safe_days(mild))
+  shorter_lives_go_faster(policy.storage.gap_days(harsh), policy.storage.gap_days(mild))
+}
+
+proof fn logged_cost_grows(policy: Policy, layer: Layer, fewer: Int, more: Int) {
+  require 1 <= fewer <= more <= layer.readings.size
+
+  claim logged_cost(policy, layer.readings, fewer) <= logged_cost(policy, layer.readings, more)
+  decreases more
+
+  if fewer < more {
+    logged_cost_grows(policy, layer, fewer, more - 1)
+    (from, to) = (layer.readings[more - 2], layer.readings[more - 1])
+    worst = from.conditions.worst_with(to.conditions)
+    cost_grows(policy, 0, worst, to.time - from.time, worst)
+  }
+}
+
+proof fn same_readings_cost_the_same(
+  policy: Policy,
+  some_readings: [Reading],
+  others: [Reading],
+  count: Int,
+) {
+  require 0 <= count <= min(some_readings.size, others.size)
+  require every i in 0..count { some_readings[i] == others[i] }
+
+  claim logged_cost(policy, some_readings, count) == logged_cost(policy, others, count)
+  decreases count
+
+  if count > 0 {
+    same_readings_cost_the_same(policy, some_readings, others, count - 1)
+  }
+}
+
+proof fn cost_covers(policy: Policy, minutes: Size, charged: Conditions, actual: Conditions) {
+  require is_no_worse(actual, charged)
+
+  claim stretch_cost(policy, minutes, charged) >= minutes * rate(policy.storage.safe_days(actual))
+
+  cost_grows(policy, minutes, actual, minutes, charged)
+  gaps_never_last_longer(policy.storage, actual)
+  shorter_lives_go_faster(policy.storage.gap_days(actual), policy.storage.safe_days(actual))
+}
