@@ -23,3 +23,5 @@
 
 ## Other rules
 - A table entry is from 0.1 to 100,000 days, with at most one decimal place.
+- Of layers that are already spent, the worst is the one that ran out earliest. A tie goes to the
+  layer that the logs name first.

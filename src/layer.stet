@@ -35,6 +35,7 @@ spec fn logged_cost(policy: Policy, readings: [Reading], count: Int) -> Int {
 fn Policy.charge(self, life: Life, minutes: Size, conditions: Conditions) -> Life {
   claim result.used == min(life.used + stretch_cost(self, minutes, conditions), whole_life)
   claim result.minutes_lasted <= life.minutes_lasted + minutes
+  claim result.is_spent() or result.minutes_lasted == life.minutes_lasted + minutes
 
   covered = min(minutes, @gap_limit)
   life
@@ -57,6 +58,7 @@ pub fn Layer.life_at(self, policy: Policy, now: WallTime) -> Life {
   var life = Life.new()
   for i in 1..@readings.size {
     invariant life.minutes_lasted <= @readings[i - 1].time - @start()
+    invariant life.is_spent() or life.minutes_lasted == @readings[i - 1].time - @start()
     invariant life.used == min(logged_cost(policy, @readings, i), whole_life)
 
     (from, to) = (@readings[i - 1], @readings[i])
