@@ -25,3 +25,6 @@
 - A table entry is from 0.1 to 100,000 days, with at most one decimal place.
 - Of layers that are already spent, the worst is the one that ran out earliest. A tie goes to the
   layer that the logs name first.
+- Temperatures and moistures are rounded to four decimal places as they're read.
+- Blank rows are skipped. Any other row that can't be read stops the run, since skipping it could
+  hide a hot reading.

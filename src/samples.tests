@@ -4,6 +4,8 @@ import ./layer { Layer, Policy, Reading }
 import ./life { minutes_per_day }
 import ./storage_table { StorageTable }
 
+pub const sample_table_text = "temperature,14,16,18\n40,300,200,90\n60,120,40,25\n80,30,15,10\n"
+
 pub fn sample_table() -> StorageTable {
   StorageTable {
     temperatures: [40, 60, 80],

@@ -1,0 +1,54 @@
+// What the table and the logs have in common as CSV files.
+import csv
+import unicode
+import ./conditions { Moisture, Percent, Temperature }
+
+pub data BadInput { line: Int, message: Text }
+
+// A row's cells, without the spaces around them.
+pub data Row { line: Int, cells: List<Text> } where cells.size > 0
+
+pub fn Row.error(self, take message: Text) -> BadInput { BadInput { line: @line, message } }
+
+// Returns the header and the rows below it, which are all as wide. Blank rows are left out.
+pub fn read_rows(text: Str) -> (Row, List<Row>) {
+  var reader = csv.reader(text, ','), rows = List<Row>()
+  while reader.next() catch e {
+    fail BadInput { line: e.line, message: "{e.kind.message()}" }
+  } {
+    cells = reader.row.map(cell => Text(unicode.trim(cell)))
+    if cells.all(cell => cell.is_empty()) { continue }
+    row = Row { line: reader.line, cells }
+    if rows.first() is some(header) and header.cells.size != row.cells.size {
+      fail row.error("expected {header.cells.size.with_noun("cell")}, but found {row.cells.size}")
+    }
+
+    rows.push(row)
+  }
+
+  if rows.is_empty() { fail BadInput { line: 1, message: "the file is empty" } }
+  header = rows.remove(0)
+  (header, rows)
+}
+
+// Loggers and spreadsheets write more digits than they measure, so these two round.
+pub fn Row.temperature(self, column: Size) -> Temperature {
+  parse_temperature(@cells[column])
+    else fail @error("expected a temperature, but found \"{@cells[column]}\"")
+}
+
+pub fn Row.moisture(self, column: Size) -> Moisture {
+  parse_moisture(@cells[column])
+    else fail @error("expected a moisture from 0 to 100, but found \"{@cells[column]}\"")
+}
+
+fn parse_temperature(cell: Str) -> Temperature? {
+  Temperature.from_float(try cell.to_float(), :half_even)
+}
+
+fn parse_moisture(cell: Str) -> Moisture? {
+  Moisture.of(try Percent.from_float(try cell.trim_suffix("%").trim().to_float(), :half_even))
+}
+
+// A number without its trailing zeros.
+pub fn plain<T: Decimal>(number: T) -> Text { number.text().without_trailing_zeros() }
