@@ -28,3 +28,5 @@
 - Temperatures and moistures are rounded to four decimal places as they're read.
 - Blank rows are skipped. Any other row that can't be read stops the run, since skipping it could
   hide a hot reading.
+- A date with no time is the start of that day, and seconds are dropped.
+- Layer names that differ only in case are one layer, shown as it was first spelled.

@@ -6,6 +6,26 @@ import ./life { minutes_per_day }
 // Minutes since the start of 1970.
 pub type WallTime = Int where time.min_millis / 60_000 <= it <= time.max_millis / 60_000
 
-pub fn of(date: time.Date, clock: time.TimeOfDay) -> WallTime {
-  date.day_number() * minutes_per_day + clock.hour * 60 + clock.minute
+pub fn of(day: time.Date, clock: time.TimeOfDay) -> WallTime {
+  day.day_number() * minutes_per_day + clock.hour * 60 + clock.minute
+}
+
+pub const expected_form = "a time such as 2026-10-31 or 2026-10-31 14:30"
+
+// A date by itself is the start of that day. Seconds are dropped.
+pub fn parse(text: Str) -> WallTime? {
+  if time.Date.parse(text) is some(day) { return day.day_number() * minutes_per_day }
+  (day, clock) = text.cut(if text.has('T') { 'T' } else { ' ' })
+  of(try time.Date.parse(day), try time.TimeOfDay.parse(try clock))
+}
+
+pub fn date(moment: WallTime) -> time.Date {
+  time.Date.from_day_number(moment.floor_div(minutes_per_day))
+}
+
+// Leaves out the time of day at midnight, as a log of plain dates does.
+pub fn show(moment: WallTime) -> Text {
+  minutes = moment.floor_mod(minutes_per_day)
+  if minutes == 0 { return "{date(moment)}" }
+  "{date(moment)} {(minutes / 60).zero_pad(2)}:{(minutes % 60).zero_pad(2)}"
 }

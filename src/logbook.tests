@@ -1,0 +1,59 @@
+import ./samples { day, layer_of }
+
+const header = "time,layer,temperature,moisture\n"
+
+fn layers_on(day_number: Int, files: [Str]) -> List<Layer> {
+  var book = Logbook.new()
+  for text in files { book.add_file(text) }
+  book.layers_at(day_number * day)
+}
+
+fn refusal(text: Str) -> Text {
+  _ = layers_on(0, [text]) catch e { return "{e.line}: {e.message}" }
+  "accepted"
+}
+
+test "rows are put in order, by layer, across files" {
+  newer = "{header}1970-01-03,top,50,15\n1970-01-02,floor,-4.5,14\n"
+  older = "Moisture,Note,Layer,Time,Temperature\n16.5%,\"filled, at last\", TOP ,1970-01-01,60\n"
+  expect layers_on(9, [newer, older])
+    == [layer_of("top", [(0, 60, 16.5), (2, 50, 15)]), layer_of("floor", [(1, -4.5, 14)])]
+}
+
+test "readings for the same time count as the worst of them, in either order" {
+  (warm, wet) = ("{header}1970-01-01,top,70,14\n", "{header}1970-01-01,top,40,18\n")
+  expect layers_on(0, [warm, wet]) == [layer_of("top", [(0, 70, 18)])]
+  expect layers_on(0, [wet, warm, wet]) == [layer_of("top", [(0, 70, 18)])]
+}
+
+test "readings after the report's time are left out" {
+  text = "{header}1970-01-02,top,50,15\n1970-01-02 00:01,top,90,15\n1970-01-03,late,50,15\n"
+  expect layers_on(1, [text]) == [layer_of("top", [(1, 50, 15)])]
+}
+
+test "a spreadsheet's long fractions are rounded" {
+  expect layers_on(0, ["{header}1970-01-01,top,60.00000000000001,15.123456\n"])
+    == [layer_of("top", [(0, 60, 15.1235)])]
+}
+
+test "a log without its four columns is refused" {
+  expect refusal("time,layer,temperature\n").starts_with("1: there's no \"moisture\" column")
+  expect refusal("time,Time,layer\n") == "1: there's more than one \"time\" column"
+}
+
+test "a row that can't be read is refused, and not skipped" {
+  expect refusal("{header}yesterday,top,50,15\n")
+    == "2: expected a time such as 2026-10-31 or 2026-10-31 14:30, but found \"yesterday\""
+  expect refusal("{header}2026-10-31, ,50,15\n") == "2: the layer has no name"
+  expect refusal("{header}2026-10-31,top,,15\n") == "2: expected a temperature, but found \"\""
+  expect refusal("{header}2026-10-31,top,50,-1\n")
+    == "2: expected a moisture from 0 to 100, but found \"-1\""
+  expect refusal("{header}2026-10-31,top,50,15,5\n") == "2: expected 4 cells, but found 5"
+}
+
+test "a damaged log is read or refused, and never panics" (position: u16, byte: u8?) {
+  var bytes = copy "{header}1970-01-01,top,50,15%\n1969-12-31 08:00,\"top\",-5.5,16\n".bytes
+  index = Int(position) % bytes.size
+  if byte is some(other) { bytes[index] = other } else { bytes.truncate(index) }
+  _ = refusal(bytes.utf8_lossy())
+}
