@@ -30,3 +30,7 @@
   hide a hot reading.
 - A date with no time is the start of that day, and seconds are dropped.
 - Layer names that differ only in case are one layer, shown as it was first spelled.
+- Layers are listed in the order that the logs first name them.
+- The share is shown to the nearest 0.1%, stops at 100%, and is 100% only for a spent layer. Days
+  left are rounded down to a tenth.
+- Logs with no readings up to the report's time are refused.

@@ -1,4 +1,3 @@
-import ./cells { BadInput }
 import ./samples { sample_table, sample_table_text }
 
 fn refusal(text: Str) -> Text {
