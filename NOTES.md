@@ -34,3 +34,6 @@
 - The share is shown to the nearest 0.1%, stops at 100%, and is 100% only for a spent layer. Days
   left are rounded down to a tenth.
 - Logs with no readings up to the report's time are refused.
+- Each gap has its own warning. A layer's readings beyond one edge of the table share one.
+- A layer that's first read more than the gap limit after the bin's first reading gets a warning.
+- A layer whose readings are all later than the report has a warning, but no row.

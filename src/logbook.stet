@@ -5,10 +5,10 @@ import ./conditions { Conditions }
 import ./layer { Layer, Reading }
 import ./wall_time { WallTime }
 
-// `name` is the layer's name as it was first spelled.
-data Entries { name: Text, readings: List<Reading> = [] }
+// A layer's rows as they were read, and its name as it was first spelled.
+pub data Entries { name: Text, readings: List<Reading> = [] }
 
-pub type Logbook { by_layer: Map<Text, Entries> }
+pub type Logbook { pub readonly by_layer: Map<Text, Entries> }
 
 pub fn Logbook.new() -> Logbook { Logbook { by_layer: Map() } }
 

@@ -12,6 +12,7 @@ import ./logbook { Logbook }
 import ./report
 import ./table_file
 import ./wall_time { WallTime }
+import ./warnings
 
 // Shows how much safe storage life each layer of a grain bin has used, and the days it has left.
 data Options {
@@ -60,9 +61,12 @@ fn run(options: Options) -> Exit {
   var book = Logbook.new()
   for file in options.logs { read_file(file, text => book.add_file(text)) }
 
-  outlooks = Outlooks.of(book.layers_at(now).map(layer => bin.outlook(policy, layer, now)))
+  layers = book.layers_at(now)
+  outlooks = Outlooks.of(layers.map(layer => bin.outlook(policy, layer, now)))
     else fail refusal("the logs have no readings up to {wall_time.show(now)}")
-  io.with_stdout(add => add(report.text(outlooks, now))) catch e {
+  found = warnings.about_readings(book, policy.storage, now)
+    + warnings.about_gaps(layers, policy.gap_limit, now)
+  io.with_stdout(add => add(report.text(outlooks, found, now))) catch e {
     fail Failure { exit: :output_lost, message: "the report is incomplete: {e}" }
   }
 

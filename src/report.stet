@@ -6,11 +6,19 @@ import ./cells { plain }
 import ./life { Life, minutes_per_day, whole_life }
 import ./storage_table { Days }
 import ./wall_time { WallTime }
+import ./warnings { Concern, Sighting, Warning }
 
 type Percent = Decimal(1)
 
-pub fn text(outlooks: Outlooks, now: WallTime) -> Text {
-  "Safe storage life as of {wall_time.show(now)}\n\n{layer_table(outlooks)}\n{verdict(outlooks)}\n"
+pub fn text(outlooks: Outlooks, warnings: [Warning], now: WallTime) -> Text {
+  var out = "Safe storage life as of {wall_time.show(now)}\n\n"
+  out.add("{layer_table(outlooks)}\n{verdict(outlooks)}\n")
+  if not warnings.is_empty() { out.add("\nWarnings\n") }
+  for warning in warnings {
+    out.add("- {printf.replace_control_chars(warning.layer)}: {describe(warning.concern)}\n")
+  }
+
+  out
 }
 
 fn layer_table(outlooks: Outlooks) -> Text {
@@ -42,6 +50,34 @@ fn verdict(outlooks: Outlooks) -> Text {
     "The bin has {days_text(worst.minutes_left)} days left if the latest conditions hold. "
       + "First to run out: {name} ({end_date(worst)})."
   }
+}
+
+fn describe(concern: Concern) -> Text {
+  match concern {
+    :beyond_table(edge, seen) => {
+      charge = if edge.is_above {
+        "Charged at the table's shortest life. The REAL LOSS MAY BE FASTER."
+      } else {
+        "Charged as if at the table's edge."
+      }
+
+      "{readings_text(seen, "{edge.name} than the table")}. {charge}"
+    }
+    :gap(gap) => "gap in the log from {wall_time.show(gap.from)} to {wall_time.show(gap.to)} "
+      + "({days_text(gap.to - gap.from)} days). The overdue time is charged one step warmer and wetter."
+    :overdue(gap) =>
+      "NO READING since {wall_time.show(gap.from)} ({days_text(gap.to - gap.from)} days). "
+        + "The overdue time is charged one step warmer and wetter. Check this layer."
+    :late_start(gap) => "first read on {wall_time.show(gap.to)}, but the bin's log starts on {wall_time.show(gap.from)}. "
+      + "If this grain was in the bin sooner, it has used more than is shown."
+    :after_report(seen) => "{readings_text(seen, "later than this report")}. Not counted."
+  }
+}
+
+fn readings_text(seen: Sighting, kind: Str) -> Text {
+  (first, last) = (wall_time.show(seen.first), wall_time.show(seen.last))
+  dates = if seen.first == seen.last { "on {first}" } else { "from {first} to {last}" }
+  "{seen.count.with_noun("reading")} {kind}, {dates}"
 }
 
 // Rounds to the nearest tenth, but keeps 100% for a life that's spent.
