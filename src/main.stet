@@ -4,6 +4,7 @@
 import cli
 import io
 import system
+import zone
 import ./bin { Outlooks }
 import ./cells { BadInput }
 import ./layer { Policy }
@@ -19,7 +20,7 @@ data Options {
   logs: Logs,  // CSV with the columns time, layer, temperature and moisture
   // CSV of safe days, with temperatures down the side and moistures across the top
   storage: cli.File,
-  as_of: Text,            // report on this time, as 2026-10-31 or "2026-10-31 14:30"
+  as_of: Text?,           // report on this time instead of now, as 2026-10-31 or "2026-10-31 14:30"
   max_gap: GapDays = 14,  // how many days a reading is good for, before the log has a gap
 }
 
@@ -47,8 +48,14 @@ fn read_file<T: Owned>(file: cli.File, parse: fn(Str) -> T fails BadInput) -> T 
   parse(text) catch e { fail refusal("{file.text()}:{e.line}: {e.message}") }
 }
 
-fn report_time(as_of: Str) -> WallTime {
-  wall_time.parse(as_of) else fail refusal("--as-of needs {wall_time.expected_form}")
+// The default is now, and not the latest reading, because grain keeps aging when a log stops.
+fn report_time(as_of: Text?) -> WallTime {
+  if as_of is some(text) {
+    return wall_time.parse(text) else fail refusal("--as-of needs {wall_time.expected_form}")
+  }
+
+  place = zone.local(system.time_zone()) catch e { fail refusal("{e}") }
+  wall_time.on_clock(place, Clock.now())
 }
 
 fn run(options: Options) -> Exit {

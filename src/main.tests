@@ -1,5 +1,6 @@
 // These tests run the real main on a simulated machine.
-import server/scenarios { CommandResult, run_command, start_command, write_file }
+import time
+import server/scenarios { CommandResult, move_clock, run_command, start_command, write_file }
 import ./samples { sample_table_text }
 
 const header = "time,layer,temperature,moisture\n"
@@ -57,6 +58,15 @@ test "several logs are read as one, and --max-gap sets the gap limit" with scena
     expect run_command("-t table log older --as-of 2026-10-11").stdout.contains(" 5.0% ")
     expect run_command("-t table log older --as-of 2026-10-11 --max-gap 5").stdout
       .contains(" 22.5% ")
+  })
+}
+
+test "without --as-of, the report is for now, on the local clock" with scenarios {
+  with_log("2026-10-01,top,60,16\n", () => {
+    instant = time.parse("2026-10-11T06:00:30Z") else panic("that's a time")
+    move_clock(instant - Clock.now())
+    expect run_command("TZ=CST6 -t table log") == report_on("2026-10-11")
+    expect run_command("TZ=Nowhere/Land -t table log").exit_code == 2
   })
 }
 

@@ -1,13 +1,22 @@
 // Times as they're read off the farm's clock, to the minute. They have no zone, so every day is 24
 // hours long.
 import time
+import zone
 import ./life { minutes_per_day }
 
 // Minutes since the start of 1970.
 pub type WallTime = Int where time.min_millis / 60_000 <= it <= time.max_millis / 60_000
 
-pub fn of(day: time.Date, clock: time.TimeOfDay) -> WallTime {
+fn of(day: time.Date, clock: time.TimeOfDay) -> WallTime {
   day.day_number() * minutes_per_day + clock.hour * 60 + clock.minute
+}
+
+// When the clocks go back, this stands still for the repeated hour, so that no used life returns.
+pub fn on_clock(place: zone.Zone, instant: Moment) -> WallTime {
+  shown = place.to_local(instant)
+  change = place.previous_change(instant + 1s) else return of(shown.date, shown.time)
+  before_change = place.to_local(change - 1s)
+  max(of(shown.date, shown.time), of(before_change.date, before_change.time))
 }
 
 pub const expected_form = "a time such as 2026-10-31 or 2026-10-31 14:30"
