@@ -1,6 +1,7 @@
 // These tests run the real main on a simulated machine.
 import time
 import server/scenarios { CommandResult, move_clock, run_command, start_command, write_file }
+import ./model { DayNumber, Entry }
 import ./samples { sample_table_text }
 
 const header = "time,layer,temperature,moisture\n"
@@ -155,5 +156,56 @@ test "a late layer and a mistyped year are pointed out" with scenarios {
       "- b: first read on 2026-10-16, but the bin's log starts on 2026-10-01. "
         + "If this grain was in the bin sooner, it has used more than is shown.",
     ]
+  })
+}
+
+type ShortGap = Int where 1 <= it <= 14
+
+fn rows_of(entries: [Entry]) -> Text { entries.map(entry => entry.row()).join("") }
+
+test "the report matches a day-by-day model" (
+  entries: List<Entry>,
+  today: DayNumber,
+  max_gap: ShortGap,
+) with scenarios {
+  layers = model.expected_layers(entries, today, max_gap)
+  with_log(rows_of(entries), () => {
+    result = run_command("-t table log --as-of {model.date(today)} --max-gap {max_gap}")
+    worst = layers.min_by(layer => layer.end_minute) else {
+      expect result == refused("the logs have no readings up to {model.date(today)}")
+      return
+    }
+
+    lines = result.stdout.lines()
+    for i, layer in layers {
+      expect lines[3 + i].words().map(word => Text(word))[..4] == layer.cells
+    }
+
+    verdict = lines[4 + layers.size]
+    expect verdict.contains(" {worst.cells[2]} days left") or worst.is_spent
+    expect verdict.ends_with("First to run out: {worst.cells[0]} ({worst.cells[3]}).")
+    expect result.exit_code == if layers.any(layer => layer.is_spent) { 1 } else { 0 }
+    expect result.stdout.count("The overdue time") == layers.sum(layer => layer.gaps)
+    expect result.stdout.count("than the table") == model.expected_edges(entries, today)
+  })
+}
+
+fn top_share_on(day: Int) -> F64 {
+  lines = report_on("{model.date(day)}").stdout.lines()
+  row = lines.first_where(line => line.starts_with("top ")) else return 0.0
+  row.words().list()[1].trim_suffix("%").to_float() else panic("that's a percentage")
+}
+
+test "no new reading lowers the share that was reported, even on the same day" (
+  entries: List<Entry>,
+  next: Entry,
+  then: DayNumber,
+  now: DayNumber,
+) with scenarios {
+  with_log(rows_of(entries), () => {
+    before = top_share_on(min(then, now))
+    added = Entry { ..next, day: max(next.day, min(then, now)) }
+    write_file("log", "{header}{rows_of(entries)}{added.row()}")
+    expect top_share_on(max(then, now)) >= before
   })
 }
