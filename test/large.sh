@@ -1,0 +1,21 @@
+#!/bin/sh
+# Runs the built program on a year of hourly readings for 100 layers, newest first.
+set -eu
+
+printf 'temperature,14,16\n40,3650,730\n60,730,365\n' > table
+awk 'BEGIN {
+  split("31 28 31 30 31 30 31 31 30 31 30 31", days)
+  print "time,layer,temperature,moisture"
+  for (month = 12; month >= 1; month--)
+    for (day = days[month]; day >= 1; day--)
+      for (hour = 23; hour >= 0; hour--)
+        for (layer = 1; layer <= 100; layer++)
+          printf "2026-%02d-%02d %02d:00,L%d,%d,14\n", month, day, hour, layer, (layer == 77 ? 60 : 40)
+}' > log
+
+"$PROGRAM" --table table log --as-of 2027-01-01 > out
+
+# Rounding doesn't build up over the 8,760 stretches of a layer.
+[ "$(grep -c ' 10\.0%  *3285\.0 ' out)" = 99 ]
+grep -q '^L77  *50\.0%  *365\.0 ' out
+grep -qF 'First to run out: L77 (2028-01-01).' out
