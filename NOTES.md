@@ -37,3 +37,4 @@
 - Each gap has its own warning. A layer's readings beyond one edge of the table share one.
 - A layer that's first read more than the gap limit after the bin's first reading gets a warning.
 - A layer whose readings are all later than the report has a warning, but no row.
+- Every day counts as 24 hours. When the clocks go back, "now" stands still for the repeated hour.
