@@ -100,13 +100,6 @@ pub proof fn used_life_stays_used(
       last.conditions.worst_with(next.conditions),
     )
     logged_cost_grows(policy, later, count + 1, later.readings.size)
-    cost_grows(
-      policy,
-      0,
-      later.latest().conditions,
-      now - later.latest().time,
-      later.latest().conditions,
-    )
   }
 }
 

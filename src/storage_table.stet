@@ -110,23 +110,4 @@ proof fn entries_fall(storage: StorageTable, row: Size, column: Size, warmer: Si
   require row <= warmer and column <= wetter
 
   claim storage.entry(warmer, wetter) <= storage.entry(row, column)
-
-  (rows, columns) = (storage.temperatures.size, storage.moistures.size)
-  if row < rows and column < columns {
-    grid_falls(storage, row, column, rows - 1, columns - 1)
-    if warmer < rows and wetter < columns { grid_falls(storage, row, column, warmer, wetter) }
-  }
-}
-
-proof fn grid_falls(storage: StorageTable, row: Size, column: Size, warmer: Size, wetter: Size) {
-  require row <= warmer < storage.temperatures.size and column <= wetter < storage.moistures.size
-
-  claim storage.days[warmer][wetter] <= storage.days[row][column]
-  decreases warmer + wetter
-
-  if row < warmer {
-    grid_falls(storage, row, column, warmer - 1, wetter)
-  } else if column < wetter {
-    grid_falls(storage, row, column, warmer, wetter - 1)
-  }
 }

@@ -23,12 +23,7 @@ proof fn logged_cost_grows(policy: Policy, layer: Layer, fewer: Int, more: Int) 
   claim logged_cost(policy, layer.readings, fewer) <= logged_cost(policy, layer.readings, more)
   decreases more
 
-  if fewer < more {
-    logged_cost_grows(policy, layer, fewer, more - 1)
-    (from, to) = (layer.readings[more - 2], layer.readings[more - 1])
-    worst = from.conditions.worst_with(to.conditions)
-    cost_grows(policy, 0, worst, to.time - from.time, worst)
-  }
+  if fewer < more { logged_cost_grows(policy, layer, fewer, more - 1) }
 }
 
 proof fn same_readings_cost_the_same(
@@ -55,5 +50,4 @@ proof fn cost_covers(policy: Policy, minutes: Size, charged: Conditions, actual:
 
   cost_grows(policy, minutes, actual, minutes, charged)
   gaps_never_last_longer(policy.storage, actual)
-  shorter_lives_go_faster(policy.storage.gap_days(actual), policy.storage.safe_days(actual))
 }
