@@ -120,3 +120,17 @@ pub proof fn no_stretch_is_undercharged(
 
   cost_covers(policy, minutes, charged, actual)
 }
+
+// A wait that's over the gap limit costs more than the same time would if it had been measured.
+pub proof fn a_gap_costs_extra(policy: Policy, life: Life, minutes: Size, conditions: Conditions) {
+  require minutes > policy.gap_limit and policy.storage.falls_at_each_step()
+  require policy.storage.safe_days(conditions) > policy.storage.shortest_life()
+
+  claim if policy.charge(life, minutes, conditions) returns after {
+    after.is_spent()
+      or after.used > life.used + minutes * rate(policy.storage.safe_days(conditions))
+  }
+
+  gaps_never_last_longer(policy.storage, conditions)
+  shorter_lives_go_faster(policy.storage.gap_days(conditions), policy.storage.safe_days(conditions))
+}

@@ -62,6 +62,9 @@ pub proof fn shorter_lives_go_faster(shorter: SafeDays, longer: SafeDays) {
   require shorter <= longer
 
   claim rate(shorter) >= rate(longer)
+
+  // Rounding can't make two different entries cost the same.
+  claim if shorter < longer { rate(shorter) > rate(longer) }
 }
 
 // Rounding takes no minute from the table's days, and adds none.

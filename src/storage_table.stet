@@ -37,7 +37,26 @@ fn is_well_formed(
 
 // The entry for the warmest and wettest grain.
 pub fn StorageTable.shortest_life(self) -> SafeDays {
+  claim any row in @days { row.has(result) }
+  claim every row in 0..@temperatures.size {
+    every column in 0..@moistures.size { result <= @days[row][column] }
+  }
+
   @days[@temperatures.size - 1][@moistures.size - 1]
+}
+
+// The grain is no warmer or wetter than this entry, but is past the row and the column before it.
+spec fn StorageTable.rounds_up_to(self, conditions: Conditions, row: Int, column: Int) -> Bool {
+  0 <= row < @temperatures.size
+    and 0 <= column < @moistures.size
+    and conditions.temperature <= @temperatures[row]
+    and conditions.moisture <= @moistures[column]
+    and (row == 0 or conditions.temperature > @temperatures[row - 1])
+    and (column == 0 or conditions.moisture > @moistures[column - 1])
+}
+
+spec fn StorageTable.is_exceeded_by(self, conditions: Conditions) -> Bool {
+  @temperatures.all(t => t < conditions.temperature) or @moistures.all(m => m < conditions.moisture)
 }
 
 // Conditions between entries count as the next warmer row and the next wetter column.
@@ -49,17 +68,32 @@ pub fn StorageTable.safe_days(self, conditions: Conditions) -> SafeDays {
     }
   }
 
-  // Grain above the table gets the table's shortest life.
-  claim if @temperatures.all(t => t < conditions.temperature)
-      or @moistures.all(m => m < conditions.moisture) {
-    result == @shortest_life()
+  // Grain between or below the entries reads as the one that it rounds up to.
+  claim every row in 0..@temperatures.size {
+    every column in 0..@moistures.size {
+      if @rounds_up_to(conditions, row, column) { result == @days[row][column] }
+    }
   }
+
+  // Grain above the table gets the table's shortest life.
+  claim if @is_exceeded_by(conditions) { result == @shortest_life() }
 
   @entry(@row_for(conditions.temperature), @column_for(conditions.moisture))
 }
 
 // For time that nobody measured, this reads one row warmer and one column wetter than `safe_days`.
 pub fn StorageTable.gap_days(self, conditions: Conditions) -> SafeDays {
+  claim every row in 0..@temperatures.size {
+    every column in 0..@moistures.size {
+      if @rounds_up_to(conditions, row, column) {
+        has_next = row + 1 < @temperatures.size and column + 1 < @moistures.size
+        result == if has_next { @days[row + 1][column + 1] } else { @shortest_life() }
+      }
+    }
+  }
+
+  claim if @is_exceeded_by(conditions) { result == @shortest_life() }
+
   @entry(@row_for(conditions.temperature) + 1, @column_for(conditions.moisture) + 1)
 }
 
@@ -81,6 +115,17 @@ fn StorageTable.entry(self, row: Size, column: Size) -> SafeDays {
   }
 }
 
+// The claims of `safe_days` and `gap_days` leave no grain out.
+pub proof fn all_grain_has_an_entry(storage: StorageTable, conditions: Conditions) {
+  claim storage.is_exceeded_by(conditions) or any row in 0..storage.temperatures.size {
+    any column in 0..storage.moistures.size { storage.rounds_up_to(conditions, row, column) }
+  }
+
+  (warmer, wetter) =
+    (storage.row_for(conditions.temperature), storage.column_for(conditions.moisture))
+  prove storage.is_exceeded_by(conditions) or storage.rounds_up_to(conditions, warmer, wetter)
+}
+
 // Warmer or wetter grain never gets more days, whether it's on, between or beyond the entries.
 pub proof fn worse_grain_never_lasts_longer(
   storage: StorageTable,
@@ -98,9 +143,21 @@ pub proof fn worse_grain_never_lasts_longer(
   entries_fall(storage, row + 1, column + 1, warmer + 1, wetter + 1)
 }
 
-// Not measuring never buys time.
+// Each entry has fewer days than the one that's a row cooler and a column drier.
+pub spec fn StorageTable.falls_at_each_step(self) -> Bool {
+  every row in 1..@temperatures.size {
+    every column in 1..@moistures.size { @days[row][column] < @days[row - 1][column - 1] }
+  }
+}
+
+// Not measuring never buys time. In a table that keeps falling, it always loses some, unless the
+// grain is already at the shortest life.
 pub proof fn gaps_never_last_longer(storage: StorageTable, conditions: Conditions) {
   claim storage.gap_days(conditions) <= storage.safe_days(conditions)
+  claim if storage.falls_at_each_step()
+      and storage.safe_days(conditions) > storage.shortest_life() {
+    storage.gap_days(conditions) < storage.safe_days(conditions)
+  }
 
   (row, column) = (storage.row_for(conditions.temperature), storage.column_for(conditions.moisture))
   entries_fall(storage, row, column, row + 1, column + 1)
@@ -110,4 +167,11 @@ proof fn entries_fall(storage: StorageTable, row: Size, column: Size, warmer: Si
   require row <= warmer and column <= wetter
 
   claim storage.entry(warmer, wetter) <= storage.entry(row, column)
+  decreases warmer + wetter
+
+  if row < warmer {
+    entries_fall(storage, row, column, warmer - 1, wetter)
+  } else if column < wetter {
+    entries_fall(storage, row, column, warmer, wetter - 1)
+  }
 }
