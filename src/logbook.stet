@@ -1,7 +1,7 @@
 // Gathers the readings of one bin from CSV logs, whose rows may be in any order.
 import unicode
 import ./cells { Row, read_rows }
-import ./conditions { Conditions }
+import ./conditions { Conditions, is_no_worse }
 import ./layer { Layer, Reading }
 import ./wall_time { WallTime }
 
@@ -47,22 +47,85 @@ fn find_column(header: Row, name: Str) -> Size {
 
 // The layers as they were known at that time, in the order that the logs first name them.
 pub fn Logbook.layers_at(self, now: WallTime) -> List<Layer> {
+  // No layer that has a row by then is left out, and none is made up.
+  claim every _, entries in @by_layer {
+    if entries.has_started(now) {
+      any layer in result { entries.is_summed_up_by(layer, now) }
+    }
+  }
+
+  claim every layer in result {
+    any _, entries in @by_layer { entries.is_summed_up_by(layer, now) }
+  }
+
+  claim result.size == @by_layer.values().count(entries => entries.has_started(now))
+
   var layers = List<Layer>()
   for _, entries in @by_layer {
-    readings = in_order(entries.readings.filter(reading => reading.time <= now))
-    if not readings.is_empty() { layers.push(Layer { name: entries.name, readings }) }
+    if entries.layer_at(now) is some(layer) { layers.push(layer) }
   }
 
   layers
 }
 
+pub spec fn Entries.has_started(self, now: WallTime) -> Bool {
+  any row in @readings { row.time <= now }
+}
+
+// The layer has all of these rows up to that time, and nothing else.
+pub spec fn Entries.is_summed_up_by(self, layer: Layer, now: WallTime) -> Bool {
+  layer.name == @name
+    and every row in @readings {
+      if row.time <= now { is_covered(row, layer.readings) }
+    }
+    and every reading in layer.readings { reading.time <= now and comes_from(reading, @readings) }
+}
+
+// There's a reading for the row's minute, which is at least as warm and as wet.
+pub spec fn is_covered(row: Reading, readings: [Reading]) -> Bool {
+  any reading in readings {
+    reading.time == row.time and is_no_worse(row.conditions, reading.conditions)
+  }
+}
+
+// The reading's temperature and its moisture were each logged for its minute.
+pub spec fn comes_from(reading: Reading, rows: [Reading]) -> Bool {
+  Conditions { temperature, moisture } = reading.conditions
+  rows.any(row => row.time == reading.time and row.conditions.temperature == temperature)
+    and rows.any(row => row.time == reading.time and row.conditions.moisture == moisture)
+}
+
+fn Entries.layer_at(self, now: WallTime) -> Layer? {
+  claim never panics
+  claim (result is not none) == @has_started(now)
+  claim if result is some(layer) { @is_summed_up_by(layer, now) }
+
+  readings = in_order(@readings.filter(reading => reading.time <= now))
+  if readings.is_empty() { none } else { Layer { name: @name, readings } }
+}
+
 // Readings for the same minute, such as those of several sensors, become one with the worst of
 // each.
-fn in_order(take readings: List<Reading>) -> List<Reading> {
-  readings.sort_by(reading => reading.time)
-  readings.chunks_by(reading => reading.time).map(together => {
-    var conditions = together[0].conditions
-    for reading in together { conditions = conditions.worst_with(reading.conditions) }
-    Reading { time: together[0].time, conditions }
-  })
+fn in_order(take rows: List<Reading>) -> List<Reading> {
+  claim every i in 1..result.size { result[i - 1].time < result[i].time }
+  claim every row in old rows { is_covered(row, result) }
+  claim every reading in result { comes_from(reading, old rows) }
+
+  rows.sort_by(row => row.time)
+  var readings = List<Reading>()
+  for at, row in rows {
+    invariant every i in 1..readings.size { readings[i - 1].time < readings[i].time }
+    invariant (at == 0) == readings.is_empty()
+    invariant at == 0 or readings[readings.size - 1].time == rows[at - 1].time
+    invariant every i in 0..at { is_covered(rows[i], readings) }
+    invariant every reading in readings { comes_from(reading, rows) }
+
+    if edit readings.last() is some(latest) and latest.time == row.time {
+      latest.conditions = latest.conditions.worst_with(row.conditions)
+    } else {
+      readings.push(row)
+    }
+  }
+
+  readings
 }
