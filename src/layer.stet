@@ -8,6 +8,11 @@ part proofs/layer
 
 pub data Reading { time: WallTime, conditions: Conditions }
 
+// It's for the same minute as the other, and at least as warm and as wet.
+pub spec fn Reading.covers(self, other: Reading) -> Bool {
+  @time == other.time and is_no_worse(other.conditions, @conditions)
+}
+
 pub data Layer { name: Text, readings: List<Reading> }
   where readings.size > 0, every i in 1..readings.size { readings[i - 1].time < readings[i].time }
 
@@ -68,7 +73,8 @@ pub fn Layer.life_at(self, policy: Policy, now: WallTime) -> Life {
   policy.charge(life, now - @latest().time, @latest().conditions)
 }
 
-// Take a layer at one time, and again later, with whatever readings came in meanwhile.
+// Take a layer at one time, and again later, with whatever readings came in meanwhile. An old
+// reading may have got worse, by being merged with another for the same minute.
 pub proof fn used_life_stays_used(
   policy: Policy,
   earlier: Layer,
@@ -79,17 +85,21 @@ pub proof fn used_life_stays_used(
   require earlier.latest().time <= then <= now and later.latest().time <= now
   require later.readings.size >= earlier.readings.size
   require every i, reading in later.readings {
-    if i < earlier.readings.size { reading == earlier.readings[i] } else { reading.time >= then }
+    if i < earlier.readings.size {
+      reading.covers(earlier.readings[i])
+    } else {
+      reading.time >= then
+    }
   }
 
   claim later.life_at(policy, now).used >= earlier.life_at(policy, then).used
   claim if earlier.life_at(policy, then).is_spent() { later.life_at(policy, now).is_spent() }
 
   count = earlier.readings.size
-  same_readings_cost_the_same(policy, earlier.readings, later.readings, count)
-  last = earlier.latest()
+  worse_readings_cost_no_less(policy, earlier, later, count)
+  (last, merged) = (earlier.latest(), later.readings[count - 1])
   if later.readings.size == count {
-    cost_grows(policy, then - last.time, last.conditions, now - last.time, last.conditions)
+    cost_grows(policy, then - last.time, last.conditions, now - last.time, merged.conditions)
   } else {
     next = later.readings[count]
     cost_grows(
@@ -97,7 +107,7 @@ pub proof fn used_life_stays_used(
       then - last.time,
       last.conditions,
       next.time - last.time,
-      last.conditions.worst_with(next.conditions),
+      merged.conditions.worst_with(next.conditions),
     )
     logged_cost_grows(policy, later, count + 1, later.readings.size)
   }

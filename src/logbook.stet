@@ -1,9 +1,11 @@
 // Gathers the readings of one bin from CSV logs, whose rows may be in any order.
 import unicode
 import ./cells { Row, read_rows }
-import ./conditions { Conditions, is_no_worse }
-import ./layer { Layer, Reading }
+import ./conditions { Conditions }
+import ./layer { Layer, Policy, Reading, used_life_stays_used }
 import ./wall_time { WallTime }
+
+part proofs/logbook
 
 // A layer's rows as they were read, and its name as it was first spelled.
 pub data Entries { name: Text, readings: List<Reading> = [] }
@@ -81,11 +83,8 @@ pub spec fn Entries.is_summed_up_by(self, layer: Layer, now: WallTime) -> Bool {
     and every reading in layer.readings { reading.time <= now and comes_from(reading, @readings) }
 }
 
-// There's a reading for the row's minute, which is at least as warm and as wet.
 pub spec fn is_covered(row: Reading, readings: [Reading]) -> Bool {
-  any reading in readings {
-    reading.time == row.time and is_no_worse(row.conditions, reading.conditions)
-  }
+  any reading in readings { reading.covers(row) }
 }
 
 // The reading's temperature and its moisture were each logged for its minute.
@@ -128,4 +127,36 @@ fn in_order(take rows: List<Reading>) -> List<Reading> {
   }
 
   readings
+}
+
+// These rows include the earlier ones, in any order. Each new one is from `then` on, or is for a
+// minute that already had a reading, so none fills in a past that has been reported on.
+pub spec fn Entries.follows(self, earlier: Entries, then: WallTime) -> Bool {
+  earlier.readings.all(row => @readings.has(row))
+    and @readings.all(
+      row => row.time >= then or earlier.readings.any(other => other.time == row.time)
+    )
+}
+
+// This carries `used_life_stays_used` from a layer's readings back to the rows of its log.
+pub proof fn new_rows_give_no_life_back(
+  policy: Policy,
+  old_rows: Entries,
+  earlier: Layer,
+  then: WallTime,
+  new_rows: Entries,
+  later: Layer,
+  now: WallTime,
+) {
+  require then <= now and new_rows.follows(old_rows, then)
+  require old_rows.is_summed_up_by(earlier, then) and new_rows.is_summed_up_by(later, now)
+
+  claim later.life_at(policy, now).used >= earlier.life_at(policy, then).used
+
+  old_readings_are_covered(old_rows, earlier, then, new_rows, later, now)
+  no_reading_is_filled_in(old_rows, earlier, then, new_rows, later, now)
+  readings_line_up(earlier, later, then, earlier.readings.size)
+  times_rise(later)
+  times_rise(earlier)
+  used_life_stays_used(policy, earlier, then, later, now)
 }

@@ -209,3 +209,13 @@ test "no new reading lowers the share that was reported, even on the same day" (
     expect top_share_on(max(then, now)) >= before
   })
 }
+
+test "a second reading for the latest minute can raise the share, and can't lower it"
+    with scenarios {
+  with_log("2026-10-01,top,60,16\n", () => {
+    write_file("milder", "{header}2026-10-01 00:00:30,TOP,40,14\n")
+    write_file("wetter", "{header}2026-10-01,top,40,18\n")
+    expect run_command("-t table log milder --as-of 2026-10-11") == report_on("2026-10-11")
+    expect run_command("-t table wetter log --as-of 2026-10-11").stdout.contains(" 40.0% ")
+  })
+}

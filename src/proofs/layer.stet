@@ -26,20 +26,23 @@ proof fn logged_cost_grows(policy: Policy, layer: Layer, fewer: Int, more: Int) 
   if fewer < more { logged_cost_grows(policy, layer, fewer, more - 1) }
 }
 
-proof fn same_readings_cost_the_same(
-  policy: Policy,
-  some_readings: [Reading],
-  others: [Reading],
-  count: Int,
-) {
-  require 0 <= count <= min(some_readings.size, others.size)
-  require every i in 0..count { some_readings[i] == others[i] }
+proof fn worse_readings_cost_no_less(policy: Policy, mild: Layer, harsh: Layer, count: Int) {
+  require 1 <= count <= min(mild.readings.size, harsh.readings.size)
+  require every i in 0..count { harsh.readings[i].covers(mild.readings[i]) }
 
-  claim logged_cost(policy, some_readings, count) == logged_cost(policy, others, count)
+  claim logged_cost(policy, mild.readings, count) <= logged_cost(policy, harsh.readings, count)
   decreases count
 
-  if count > 0 {
-    same_readings_cost_the_same(policy, some_readings, others, count - 1)
+  if count > 1 {
+    worse_readings_cost_no_less(policy, mild, harsh, count - 1)
+    minutes = mild.readings[count - 1].time - mild.readings[count - 2].time
+    cost_grows(
+      policy,
+      minutes,
+      mild.readings[count - 2].conditions.worst_with(mild.readings[count - 1].conditions),
+      minutes,
+      harsh.readings[count - 2].conditions.worst_with(harsh.readings[count - 1].conditions),
+    )
   }
 }
 
