@@ -11,29 +11,83 @@ part proofs/logbook
 pub data Entries { name: Text, readings: List<Reading> = [] }
 
 pub type Logbook { pub readonly by_layer: Map<Text, Entries> }
+  // A layer is filed under its own name, so no two layers have the same one.
+  claim every key, entries in @by_layer { key == unicode.name_key(entries.name) }
 
 pub fn Logbook.new() -> Logbook { Logbook { by_layer: Map() } }
 
+data Columns { time: Size, layer: Size, temperature: Size, moisture: Size }
+
+// One row of a log.
+data Entry { layer: Text, reading: Reading }
+
 pub fn Logbook.add_file(edit self, text: Str) {
   (header, rows) = read_rows(text)
-  time_column = find_column(header, "time")
-  layer_column = find_column(header, "layer")
-  temperature_column = find_column(header, "temperature")
-  moisture_column = find_column(header, "moisture")
+  @add_rows(rows, find_columns(header))
+}
 
-  for row in rows {
-    time = wall_time.parse(row.cells[time_column]) else fail row.error(
-      "expected {wall_time.expected_form}, but found \"{row.cells[time_column]}\""
-    )
-    name = row.cells[layer_column]
-    if name.is_empty() { fail row.error("the layer has no name") }
-    conditions = Conditions {
-      temperature: row.temperature(temperature_column),
-      moisture: row.moisture(moisture_column),
-    }
+fn Logbook.add_rows(edit self, rows: [Row], columns: Columns) {
+  claim @keeps_rows_of(old self)
 
-    edit entries = @by_layer.get_or_insert(unicode.name_key(name), Entries { name })
-    entries.readings.push(Reading { time, conditions })
+  // No row is skipped.
+  claim if succeeds {
+    every row in rows { read_entry(row, columns) returns entry and @has(entry) }
+  }
+
+  for at, row in rows {
+    invariant @keeps_rows_of(old self)
+    invariant every i in 0..at { read_entry(rows[i], columns) returns entry and @has(entry) }
+
+    @add(read_entry(row, columns))
+  }
+}
+
+fn Logbook.add(edit self, entry: Entry) {
+  claim @rows_of(unicode.name_key(entry.layer))
+    == (old self).rows_of(unicode.name_key(entry.layer)) + [entry.reading]
+  claim every key: Text {
+    key == unicode.name_key(entry.layer) or @by_layer.get(key) == (old @by_layer).get(key)
+  }
+
+  claim @keeps_rows_of(old self) and @has(entry)
+
+  edit entries =
+    @by_layer.get_or_insert(unicode.name_key(entry.layer), Entries { name: entry.layer })
+  entries.readings.push(entry.reading)
+}
+
+spec fn Logbook.rows_of(self, key: Text) -> [Reading] {
+  if @by_layer.get(key) is some(entries) { entries.readings } else { [] }
+}
+
+spec fn Logbook.has(self, entry: Entry) -> Bool {
+  @rows_of(unicode.name_key(entry.layer)).has(entry.reading)
+}
+
+spec fn Logbook.keeps_rows_of(self, earlier: Logbook) -> Bool {
+  every key, entries in earlier.by_layer { entries.readings.all(row => @rows_of(key).has(row)) }
+}
+
+fn read_entry(row: Row, columns: Columns) -> Entry {
+  time = wall_time.parse(row.cells[columns.time]) else fail row.error(
+    "expected {wall_time.expected_form}, but found \"{row.cells[columns.time]}\""
+  )
+  layer = row.cells[columns.layer]
+  if layer.is_empty() { fail row.error("the layer has no name") }
+  conditions = Conditions {
+    temperature: row.temperature(columns.temperature),
+    moisture: row.moisture(columns.moisture),
+  }
+
+  Entry { layer, reading: Reading { time, conditions } }
+}
+
+fn find_columns(header: Row) -> Columns {
+  Columns {
+    time: find_column(header, "time"),
+    layer: find_column(header, "layer"),
+    temperature: find_column(header, "temperature"),
+    moisture: find_column(header, "moisture"),
   }
 }
 
