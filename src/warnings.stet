@@ -1,7 +1,7 @@
 // Finds what the figures can't vouch for: gaps in the log, and readings beyond the table.
 import ./conditions { Conditions }
 import ./layer { Layer, Reading }
-import ./logbook { Logbook }
+import ./logbook { Entries, Logbook }
 import ./storage_table { StorageTable }
 import ./wall_time { WallTime }
 
@@ -28,26 +28,85 @@ pub data Sighting { count: Size, first: WallTime, last: WallTime }
 
 // This goes by the rows as they were read, since merging a minute's readings can hide one.
 pub fn about_readings(book: Logbook, storage: StorageTable, now: WallTime) -> List<Warning> {
+  claim every _, entries in book.by_layer { points_out_rows(result, entries, storage, now) }
+
   var found = List<Warning>()
-  for _, entries in book.by_layer {
-    for edge in Edge.all {
-      if sight(
-        entries.readings,
-        reading => reading.time <= now and is_beyond(storage, edge, reading.conditions),
-      ) is some(seen) {
-        found.push(Warning { layer: entries.name, concern: :beyond_table(edge, seen) })
+  for _, entries in book.by_layer { found.append(about_rows(entries, storage, now)) }
+  found
+}
+
+// Each row that's beyond an edge of the table, or is too late to be counted, is within the dates of
+// a warning that says so.
+pub spec fn points_out_rows(
+  found: [Warning],
+  entries: Entries,
+  storage: StorageTable,
+  now: WallTime,
+) -> Bool {
+  every row in entries.readings {
+    if row.time > now {
+      any warning in found { warning.says_uncounted(entries.name, row.time) }
+    } else {
+      every edge: Edge {
+        if lies_beyond(storage, edge, row.conditions) {
+          any warning in found { warning.says_beyond(entries.name, edge, row.time) }
+        }
+      }
+    }
+  }
+}
+
+spec fn Warning.says_uncounted(self, name: Text, time: WallTime) -> Bool {
+  @layer == name and @concern is :after_report(seen) and seen.first <= time <= seen.last
+}
+
+spec fn Warning.says_beyond(self, name: Text, edge: Edge, time: WallTime) -> Bool {
+  @layer == name
+    and @concern is :beyond_table(crossed, seen)
+    and crossed == edge
+    and seen.first <= time <= seen.last
+}
+
+spec fn lies_beyond(storage: StorageTable, edge: Edge, conditions: Conditions) -> Bool {
+  match edge {
+    :warmer => conditions.temperature > storage.temperatures[storage.temperatures.size - 1]
+    :wetter => conditions.moisture > storage.moistures[storage.moistures.size - 1]
+    :cooler => conditions.temperature < storage.temperatures[0]
+    :drier => conditions.moisture < storage.moistures[0]
+  }
+}
+
+fn about_rows(entries: Entries, storage: StorageTable, now: WallTime) -> List<Warning> {
+  claim points_out_rows(result, entries, storage, now)
+
+  var found = List<Warning>()
+  for at, edge in Edge.all {
+    invariant every i in 0..at {
+      every row in entries.readings {
+        if row.time <= now and lies_beyond(storage, Edge.all[i], row.conditions) {
+          any warning in found { warning.says_beyond(entries.name, Edge.all[i], row.time) }
+        }
       }
     }
 
-    if sight(entries.readings, reading => reading.time > now) is some(seen) {
-      found.push(Warning { layer: entries.name, concern: :after_report(seen) })
+    if sight(
+      entries.readings,
+      reading => reading.time <= now and is_beyond(storage, edge, reading.conditions),
+    ) is some(seen) {
+      found.push(Warning { layer: entries.name, concern: :beyond_table(edge, seen) })
     }
+  }
+
+  if sight(entries.readings, reading => reading.time > now) is some(seen) {
+    found.push(Warning { layer: entries.name, concern: :after_report(seen) })
   }
 
   found
 }
 
 fn is_beyond(storage: StorageTable, edge: Edge, conditions: Conditions) -> Bool {
+  claim result == lies_beyond(storage, edge, conditions)
+
   match edge {
     :warmer => storage.temperatures.all(heading => conditions.temperature > heading)
     :wetter => storage.moistures.all(heading => conditions.moisture > heading)
@@ -57,25 +116,68 @@ fn is_beyond(storage: StorageTable, edge: Edge, conditions: Conditions) -> Bool 
 }
 
 fn sight(readings: [Reading], matches: fn(Reading) -> Bool) -> Sighting? {
+  claim (result is not none) == readings.any(matches)
+  claim if result is some(seen) {
+    seen.count == readings.count(matches) and every reading in readings {
+      if matches(reading) { seen.first <= reading.time <= seen.last }
+    }
+  }
+
   times = readings.filter(matches).map(reading => reading.time)
   Sighting { count: times.size, first: try times.min(), last: try times.max() }
 }
 
 pub fn about_gaps(layers: [Layer], gap_limit: Size, now: WallTime) -> List<Warning> {
+  claim every layer in layers { points_out_gaps(result, layer, gap_limit, now) }
+
+  // So is a layer that's first read long after another.
+  claim every layer in layers {
+    if layers.any(other => layer.start() - other.start() > gap_limit) {
+      any warning in result {
+        warning.layer == layer.name and warning.concern is :late_start(_)
+      }
+    }
+  }
+
   bin_start = layers.map(layer => layer.start()).min() else return []
   var found = List<Warning>()
-  for layer in layers {
-    if gap_between(bin_start, layer.start(), gap_limit) is some(gap) {
-      found.push(Warning { layer: layer.name, concern: :late_start(gap) })
-    }
+  for layer in layers { found.append(about_layer(layer, bin_start, gap_limit, now)) }
+  found
+}
 
-    for gap in gaps_in(layer, gap_limit) {
-      found.push(Warning { layer: layer.name, concern: :gap(gap) })
+// Each wait that's over the limit has its own warning, including the one that's still going on.
+pub spec fn points_out_gaps(
+  found: [Warning],
+  layer: Layer,
+  gap_limit: Size,
+  now: WallTime,
+) -> Bool {
+  last = layer.readings[layer.readings.size - 1].time
+  (now - last <= gap_limit
+      or found.has(Warning { layer: layer.name, concern: :overdue(Gap { from: last, to: now }) }))
+    and every i in 1..layer.readings.size {
+      (from, to) = (layer.readings[i - 1].time, layer.readings[i].time)
+      if to - from > gap_limit {
+        found.has(Warning { layer: layer.name, concern: :gap(Gap { from, to }) })
+      }
     }
+}
 
-    if gap_between(layer.latest().time, now, gap_limit) is some(gap) {
-      found.push(Warning { layer: layer.name, concern: :overdue(gap) })
-    }
+fn about_layer(layer: Layer, bin_start: WallTime, gap_limit: Size, now: WallTime) -> List<Warning> {
+  claim points_out_gaps(result, layer, gap_limit, now)
+  claim (layer.start() - bin_start > gap_limit)
+    == result.any(warning => warning.layer == layer.name and warning.concern is :late_start(_))
+
+  var found = List<Warning>()
+  if gap_between(bin_start, layer.start(), gap_limit) is some(gap) {
+    found.push(Warning { layer: layer.name, concern: :late_start(gap) })
+  }
+
+  found.append(gaps_in(layer, gap_limit)
+    .map(gap => Warning { layer: layer.name, concern: :gap(gap) }))
+
+  if gap_between(layer.latest().time, now, gap_limit) is some(gap) {
+    found.push(Warning { layer: layer.name, concern: :overdue(gap) })
   }
 
   found
