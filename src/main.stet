@@ -5,7 +5,7 @@ import cli
 import io
 import system
 import zone
-import ./bin { Outlooks }
+import ./assessment { assess }
 import ./cells { BadInput }
 import ./layer { Policy }
 import ./life { minutes_per_day }
@@ -13,7 +13,6 @@ import ./logbook { Logbook }
 import ./report
 import ./table_file
 import ./wall_time { WallTime }
-import ./warnings
 
 // Shows how much safe storage life each layer of a grain bin has used, and the days it has left.
 data Options {
@@ -68,16 +67,13 @@ fn run(options: Options) -> Exit {
   var book = Logbook.new()
   for file in options.logs { read_file(file, text => book.add_file(text)) }
 
-  layers = book.layers_at(now)
-  outlooks = Outlooks.of(layers.map(layer => bin.outlook(policy, layer, now)))
+  found = assess(policy, book, now)
     else fail refusal("the logs have no readings up to {wall_time.show(now)}")
-  found = warnings.about_readings(book, policy.storage, now)
-    + warnings.about_gaps(layers, policy.gap_limit, now)
-  io.with_stdout(add => add(report.text(outlooks, found, now))) catch e {
+  io.with_stdout(add => add(report.text(found))) catch e {
     fail Failure { exit: :output_lost, message: "the report is incomplete: {e}" }
   }
 
-  if bin.worst(outlooks).life.is_spent() { :spent } else { :life_remains }
+  if found.worst().life.is_spent() { :spent } else { :life_remains }
 }
 
 fn main() -> u8 {

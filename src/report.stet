@@ -1,20 +1,21 @@
 // Puts a bin's outlook into words.
 import printf
 import unicode
+import ./assessment { Assessment }
 import ./bin { Outlook, Outlooks }
 import ./cells { plain }
 import ./life { Life, minutes_per_day, whole_life }
 import ./storage_table { Days }
 import ./wall_time { WallTime }
-import ./warnings { Concern, Sighting, Warning }
+import ./warnings { Concern, Sighting }
 
 type Percent = Decimal(1)
 
-pub fn text(outlooks: Outlooks, warnings: [Warning], now: WallTime) -> Text {
-  var out = "Safe storage life as of {wall_time.show(now)}\n\n"
-  out.add("{layer_table(outlooks)}\n{verdict(outlooks)}\n")
-  if not warnings.is_empty() { out.add("\nWarnings\n") }
-  for warning in warnings {
+pub fn text(found: Assessment) -> Text {
+  var out = "Safe storage life as of {wall_time.show(found.now)}\n\n"
+  out.add("{layer_table(found.outlooks)}\n{verdict(found.worst())}\n")
+  if not found.warnings.is_empty() { out.add("\nWarnings\n") }
+  for warning in found.warnings {
     out.add("- {printf.replace_control_chars(warning.layer)}: {describe(warning.concern)}\n")
   }
 
@@ -41,8 +42,7 @@ fn layer_table(outlooks: Outlooks) -> Text {
   unicode.format_table(rows, [:left, :right, :right, :left, :right, :right, :left])
 }
 
-fn verdict(outlooks: Outlooks) -> Text {
-  worst = bin.worst(outlooks)
+fn verdict(worst: Outlook) -> Text {
   name = printf.replace_control_chars(worst.layer.name)
   if worst.life.is_spent() {
     "The bin's safe storage life is SPENT. First to run out: {name} ({end_date(worst)})."
