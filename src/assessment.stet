@@ -1,9 +1,11 @@
 // Puts together all that a report says: each layer's outlook, the bin's, and the warnings.
 import ./bin { Outlook, Outlooks }
-import ./layer { Policy }
-import ./logbook { Logbook }
+import ./layer { Layer, Policy }
+import ./logbook { Logbook, new_rows_give_no_life_back }
 import ./wall_time { WallTime }
 import ./warnings { Warning, points_out_gaps, points_out_rows }
+
+part proofs/assessment
 
 // Only `assess` makes one, so a report can't be built from some other list of layers.
 pub type Assessment {
@@ -64,4 +66,48 @@ pub fn Assessment.worst(self) -> read Outlook {
   claim result.life.is_spent() == @outlooks.any(one => one.life.is_spent())
 
   bin.worst(@outlooks)
+}
+
+// Report on a bin, add rows to its logs, and report again later. No layer drops out of the report
+// or gets any life back, and a bin that was spent still is.
+pub proof fn no_later_report_gives_life_back(
+  policy: Policy,
+  old_book: Logbook,
+  then: WallTime,
+  new_book: Logbook,
+  now: WallTime,
+) {
+  require then <= now
+  require new_book.follows(old_book, then)
+
+  claim if assess(policy, old_book, then) returns some(earlier)
+      and assess(policy, new_book, now) returns next {
+    next is some(later)
+      and every was in earlier.outlooks {
+        any one in later.outlooks {
+          is_same_layer(old_book, was.layer, new_book, one.layer) and one.life.used >= was.life.used
+        }
+      }
+      and (later.worst().life.is_spent() or not earlier.worst().life.is_spent())
+  }
+
+  if assess(policy, old_book, then) returns some(earlier)
+      and assess(policy, new_book, now) returns some(later) {
+    prove every was in earlier.outlooks {
+      any one in later.outlooks {
+        is_same_layer(old_book, was.layer, new_book, one.layer) and one.life.used >= was.life.used
+      }
+    } by {
+      layer_carries_on(policy, old_book, was, then, new_book, later.outlooks, now)
+    }
+  }
+}
+
+// A name is shown as it was first spelled, which a new row can change, so this goes by its key.
+spec fn is_same_layer(old_book: Logbook, earlier: Layer, new_book: Logbook, later: Layer) -> Bool {
+  any key, old_rows in old_book.by_layer {
+    old_rows.name == earlier.name
+      and new_book.by_layer.get(key) is some(new_rows)
+      and new_rows.name == later.name
+  }
 }

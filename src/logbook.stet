@@ -192,6 +192,12 @@ pub spec fn Entries.follows(self, earlier: Entries, then: WallTime) -> Bool {
     )
 }
 
+pub spec fn Logbook.follows(self, earlier: Logbook, then: WallTime) -> Bool {
+  every key, old_rows in earlier.by_layer {
+    @by_layer.get(key) is some(new_rows) and new_rows.follows(old_rows, then)
+  }
+}
+
 // This carries `used_life_stays_used` from a layer's readings back to the rows of its log.
 pub proof fn new_rows_give_no_life_back(
   policy: Policy,
