@@ -58,6 +58,19 @@ fn report_time(as_of: Text?) -> WallTime {
 }
 
 fn run(options: Options) -> Exit {
+  claim before assess(policy, _, _) { policy.gap_limit == options.max_gap * 24 * 60 }
+  claim before assess(_, _, _) { Logbook.add_file.calls.size == options.logs.size }
+
+  // It prints the assessment's report and nothing else, and exits by the worst layer.
+  claim if succeeds {
+    any assess(_, _, _) returned outcome {
+      outcome is some(found)
+        and io.printed() == report.text(found).bytes
+        and result
+          == if found.outlooks.any(one => one.life.is_spent()) { :spent } else { :life_remains }
+    }
+  }
+
   now = report_time(options.as_of)
   policy = Policy {
     storage: read_file(options.storage, text => table_file.parse(text)),

@@ -7,19 +7,30 @@ import ./cells { plain }
 import ./life { Life, minutes_per_day, whole_life }
 import ./storage_table { Days }
 import ./wall_time { WallTime }
-import ./warnings { Concern, Sighting }
+import ./warnings { Concern, Sighting, Warning }
 
 type Percent = Decimal(1)
 
 pub fn text(found: Assessment) -> Text {
+  // Every warning is printed, however many there are.
+  claim result.bytes.ends_with(found.warnings.flat_map(warning => warning_line(warning).bytes))
+
   var out = "Safe storage life as of {wall_time.show(found.now)}\n\n"
   out.add("{layer_table(found.outlooks)}\n{verdict(found.worst())}\n")
   if not found.warnings.is_empty() { out.add("\nWarnings\n") }
-  for warning in found.warnings {
-    out.add("- {printf.replace_control_chars(warning.layer)}: {describe(warning.concern)}\n")
+  spec above = out
+  for at, warning in found.warnings {
+    invariant out.bytes
+      == above.bytes + found.warnings[..at].flat_map(one => warning_line(one).bytes)
+
+    out.add(warning_line(warning))
   }
 
   out
+}
+
+fn warning_line(warning: Warning) -> Text {
+  "- {printf.replace_control_chars(warning.layer)}: {describe(warning.concern)}\n"
 }
 
 fn layer_table(outlooks: Outlooks) -> Text {
