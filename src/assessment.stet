@@ -3,7 +3,7 @@ import ./bin { Outlook, Outlooks }
 import ./layer { Layer, Policy }
 import ./logbook { Logbook, new_rows_give_no_life_back }
 import ./wall_time { WallTime }
-import ./warnings { Warning, points_out_gaps, points_out_rows }
+import ./warnings { Warning, gaps_span_unmeasured_time, points_out_gaps, points_out_rows }
 
 part proofs/assessment
 
@@ -109,5 +109,29 @@ spec fn is_same_layer(old_book: Logbook, earlier: Layer, new_book: Logbook, late
     old_rows.name == earlier.name
       and new_book.by_layer.get(key) is some(new_rows)
       and new_rows.name == later.name
+  }
+}
+
+// Take any minute of a layer's life for which it has no recent row. A warning's dates include it.
+pub proof fn unmeasured_time_is_pointed_out(
+  policy: Policy,
+  book: Logbook,
+  now: WallTime,
+  key: Text,
+  minute: WallTime,
+) {
+  require book.by_layer.has(key) and book.by_layer[key].has_started(minute) and minute < now
+  require not book.by_layer[key].readings.any(row => minute - policy.gap_limit < row.time <= minute)
+
+  claim if assess(policy, book, now) returns outcome {
+    outcome is some(found)
+      and any warning in found.warnings { warning.says_unmeasured(book.by_layer[key].name, minute) }
+  }
+
+  entries = book.by_layer[key]
+  prove entries.has_started(now)
+  if assess(policy, book, now) returns some(found)
+      and found.outlooks.first_where(one => entries.is_summed_up_by(one.layer, now)) is some(one) {
+    gaps_span_unmeasured_time(found.warnings, one.layer, policy.gap_limit, now, minute)
   }
 }

@@ -71,3 +71,14 @@ pub proof fn shorter_lives_go_faster(shorter: SafeDays, longer: SafeDays) {
 pub proof fn fresh_grain_lasts_its_days(days: SafeDays) {
   claim Life.new().minutes_left(days) == in_minutes(days)
 }
+
+// Ten days in conditions that allow forty use a quarter. This is worded without `rate` or
+// `in_minutes`, so that a slip in one of those can't hide. Rounding adds under one unit a minute.
+pub proof fn a_stretch_uses_its_share(life: Life, minutes: Size, days: SafeDays) {
+  claim if life.after(minutes, days) returns after {
+    allowed = days.units * 24 * 60 / 10
+    spent = after.used - life.used
+    (after.is_spent() or spent * allowed >= minutes * whole_life)
+      and (spent - minutes) * allowed <= minutes * whole_life
+  }
+}

@@ -163,6 +163,29 @@ pub spec fn points_out_gaps(
     }
 }
 
+pub spec fn Warning.says_unmeasured(self, name: Text, minute: WallTime) -> Bool {
+  @layer == name and @concern is :gap(gap) | :overdue(gap) and gap.from <= minute < gap.to
+}
+
+pub proof fn gaps_span_unmeasured_time(
+  found: [Warning],
+  layer: Layer,
+  gap_limit: Size,
+  now: WallTime,
+  minute: WallTime,
+) {
+  require points_out_gaps(found, layer, gap_limit, now)
+  require layer.readings.any(reading => reading.time <= minute) and minute < now
+  require not layer.readings.any(reading => minute - gap_limit < reading.time <= minute)
+
+  claim any warning in found { warning.says_unmeasured(layer.name, minute) }
+
+  if layer.readings.find_last_where(reading => reading.time <= minute) is some(at) {
+    prove minute - layer.readings[at].time >= gap_limit
+    if at + 1 < layer.readings.size { prove layer.readings[at + 1].time > minute }
+  }
+}
+
 fn about_layer(layer: Layer, bin_start: WallTime, gap_limit: Size, now: WallTime) -> List<Warning> {
   claim points_out_gaps(result, layer, gap_limit, now)
   claim (layer.start() - bin_start > gap_limit)
