@@ -1,7 +1,7 @@
 // These tests run the real main on a simulated machine.
 import time
 import server/scenarios { CommandResult, move_clock, run_command, start_command, write_file }
-import ./model { DayNumber, Entry }
+import ./model { Entry, Farm, Grid, day }
 import ./samples { sample_table_text }
 
 const header = "time,layer,temperature,moisture\n"
@@ -159,53 +159,71 @@ test "a late layer and a mistyped year are pointed out" with scenarios {
   })
 }
 
-type ShortGap = Int where 1 <= it <= 14
+// Runs the command on files that hold this farm, and compares all that it prints with the model.
+fn expect_the_models_report(farm: Farm, files: Str) {
+  now = model.moment(farm.now)
+  result = run_command("{files} --as-of '{now}' --max-gap {farm.gap_days}")
+  expected = farm.expected() else {
+    expect result == refused("the logs have no readings up to {now}")
+    return
+  }
 
-fn rows_of(entries: [Entry]) -> Text { entries.map(entry => entry.row()).join("") }
-
-test "the report matches a day-by-day model" (
-  entries: List<Entry>,
-  today: DayNumber,
-  max_gap: ShortGap,
-) with scenarios {
-  layers = model.expected_layers(entries, today, max_gap)
-  with_log(rows_of(entries), () => {
-    result = run_command("-t table log --as-of {model.date(today)} --max-gap {max_gap}")
-    worst = layers.min_by(layer => layer.end_minute) else {
-      expect result == refused("the logs have no readings up to {model.date(today)}")
-      return
-    }
-
-    lines = result.stdout.lines()
-    for i, layer in layers {
-      expect lines[3 + i].words().map(word => Text(word))[..4] == layer.cells
-    }
-
-    verdict = lines[4 + layers.size]
-    expect verdict.contains(" {worst.cells[2]} days left") or worst.is_spent
-    expect verdict.ends_with("First to run out: {worst.cells[0]} ({worst.cells[3]}).")
-    expect result.exit_code == if layers.any(layer => layer.is_spent) { 1 } else { 0 }
-    expect result.stdout.count("The overdue time") == layers.sum(layer => layer.gaps)
-    expect result.stdout.count("than the table") == model.expected_edges(entries, today)
-  })
+  expect result.stdout.lines().map(line => line.words().list().join(" ")) == expected.lines
+  expect result.exit_code == expected.exit_code and result.stderr == ""
 }
 
-fn top_share_on(day: Int) -> F64 {
-  lines = report_on("{model.date(day)}").stdout.lines()
+// With so few days and layers, readings often share a time and layers often tie.
+type DayNumber = Int where 0 <= it <= 27
+type ShortGap = Int where 1 <= it <= 14
+
+// The temperature and the moisture are steps, which fall below, on, between and above the entries.
+type Step = Int where 0 <= it <= 6
+data Visit { is_top: Bool, day: DayNumber, warmth: Step, wetness: Step }
+
+fn midnight(number: DayNumber) -> Int { (20_000 + number) * day }
+
+fn Visit.entry(self) -> Entry {
+  Entry {
+    layer: if @is_top { "top" } else { "floor" },
+    minute: midnight(@day),
+    temperature: 300 + 100 * @warmth,
+    moisture: 130 + 10 * @wetness,
+  }
+}
+
+fn rows_of(visits: [Visit]) -> Text { visits.map(visit => visit.entry().row()).join("") }
+
+test "a crowded month's report matches the model" (
+  visits: List<Visit>,
+  today: DayNumber,
+  gap_days: ShortGap,
+) with scenarios {
+  grid = Grid {
+    temperatures: [400, 600, 800],
+    moistures: [140, 160, 180],
+    days: [[3000, 2000, 900], [1200, 400, 250], [300, 150, 100]],
+  }
+
+  farm = Farm { grid, entries: visits.map(visit => visit.entry()), now: midnight(today), gap_days }
+  with_log(rows_of(visits), () => expect_the_models_report(farm, "-t table log"))
+}
+
+fn top_share_on(number: DayNumber) -> F64 {
+  lines = report_on(model.moment(midnight(number))).stdout.lines()
   row = lines.first_where(line => line.starts_with("top ")) else return 0.0
   row.words().list()[1].trim_suffix("%").to_float() else panic("that's a percentage")
 }
 
 test "no new reading lowers the share that was reported, even on the same day" (
-  entries: List<Entry>,
-  next: Entry,
+  visits: List<Visit>,
+  next: Visit,
   then: DayNumber,
   now: DayNumber,
 ) with scenarios {
-  with_log(rows_of(entries), () => {
+  with_log(rows_of(visits), () => {
     before = top_share_on(min(then, now))
-    added = Entry { ..next, day: max(next.day, min(then, now)) }
-    write_file("log", "{header}{rows_of(entries)}{added.row()}")
+    added = Visit { ..next, day: max(next.day, min(then, now)) }
+    write_file("log", "{header}{rows_of(visits)}{added.entry().row()}")
     expect top_share_on(max(then, now)) >= before
   })
 }

@@ -1,111 +1,178 @@
-// A slow model of the rules, which walks through the log a day at a time in exact fractions. It
-// calls none of the program's code.
+// A slow model of the rules, which works out the whole report in exact fractions. It calls none of
+// the program's code. Times are in minutes, and every other number is in tenths.
 import time
 
-pub type DayNumber = Int where 0 <= it <= 27
+pub const day = 1440
 
-// The temperature and the moisture are steps, which fall below, on, between and above the entries.
-type Step = Int where 0 <= it <= 6
-pub data Entry { is_top: Bool, day: DayNumber, warmth: Step, wetness: Step }
+// A life is `whole` units, and a minute uses `whole_tenths / days` of them, so each entry of a
+// table has to divide `whole_tenths`. Over the longest life, the program's rounding comes to less
+// than one unit, so the two have to agree exactly.
+pub const whole_tenths = 9_000_000
+const whole = whole_tenths * day / 10
 
-fn Entry.layer(self) -> Str {
-  if @is_top { "top" } else { "floor" }
+// The headings rise.
+pub data Grid { temperatures: List<Int>, moistures: List<Int>, days: List<List<Int>> }
+pub data Entry { layer: Text, minute: Int, temperature: Int, moisture: Int }
+pub data Farm { grid: Grid, entries: List<Entry>, now: Int, gap_days: Int }
+
+pub fn Entry.row(self) -> Text {
+  "{moment(@minute)},{@layer},{number(@temperature)},{number(@moisture)}\n"
 }
 
-fn Entry.temperature(self) -> Int { 30 + 10 * @warmth }
-fn Entry.moisture(self) -> Int { 13 + @wetness }
+fn date(minute: Int) -> Text { "{time.Date.from_day_number(minute.floor_div(day))}" }
 
-pub fn Entry.row(self) -> Text { "{date(@day)},{@layer()},{@temperature()},{@moisture()}\n" }
-
-pub fn date(day: Int) -> time.Date { time.Date.from_day_number(20_000 + day) }
-
-// The sample table. Each of its entries divides 1800.
-table allowed(temperature: Int, moisture: Int) -> Int {
-  0..=40 | 0..=14 => 300
-  0..=40 | 0..=16 => 200
-  0..=40 | 0..=18 => 90
-  0..=60 | 0..=14 => 120
-  0..=60 | 0..=16 => 40
-  0..=60 | 0..=18 => 25
-  0..=80 | 0..=14 => 30
-  0..=80 | 0..=16 => 15
-  _      | _      => 10
-}
-
-const whole = 1800
-
-// The share of `whole` that a day uses, at the worst of these entries.
-fn daily_loss(entries: [Entry], is_gap: Bool) -> Int {
-  temperature = entries.map(entry => entry.temperature()).max() else panic("no entries")
-  moisture = entries.map(entry => entry.moisture()).max() else panic("no entries")
-  whole
-    / if is_gap {
-      allowed(max(temperature, 40) + 20, max(moisture, 14) + 2)
-    } else {
-      allowed(temperature, moisture)
-    }
-}
-
-// `cells` are the first four of the layer's row in the report.
-pub data Expected { cells: List<Text>, end_minute: Int, is_spent: Bool, gaps: Int }
-
-fn expected_layer(entries: [Entry], today: Int, max_gap: Int) -> Expected? {
-  days = entries.map(entry => entry.day)
-  first = try days.min()
-  var used = 0, gaps = 0, spent_minute: Int? = none
-  for day in first..today {
-    before = try days.filter(other => other <= day).max()
-    after = days.filter(other => other > day).min()
-    if day - before == max_gap { gaps += 1 }
-    around = entries.filter(entry => entry.day == before or after == entry.day)
-    loss = daily_loss(around, day - before >= max_gap)
-    if used < whole <= used + loss {
-      spent_minute = day * 1440 + ((whole - used) * 1440).ceil_div(loss)
-    }
-
-    used += loss
-  }
-
-  name = entries[0].layer()
-  if spent_minute is some(end_minute) {
-    cells: List<Text> = [name, "100.0%", "spent", "{date(end_minute / 1440)}"]
-    return Expected { cells, end_minute, is_spent: true, gaps }
-  }
-
-  latest = entries.filter(entry => days.max() == entry.day)
-  minutes = ((whole - used) * 1440).ceil_div(daily_loss(latest, false))
-  end_minute = today * 1440 + minutes
-  left = if minutes < 144 { "<0.1" } else { tenths(minutes / 144) }
-  share = tenths((used * 1000 + whole / 2) / whole)
-  Expected {
-    cells: [name, "{share}%", left, "{date(end_minute / 1440)}"],
-    end_minute,
-    is_spent: false,
-    gaps,
-  }
+pub fn moment(minute: Int) -> Text {
+  clock = minute.floor_mod(day)
+  if clock == 0 { return date(minute) }
+  "{date(minute)} {(clock / 60).zero_pad(2)}:{(clock % 60).zero_pad(2)}"
 }
 
 fn tenths(count: Int) -> Text { "{count / 10}.{count % 10}" }
 
-pub fn expected_layers(entries: [Entry], today: Int, max_gap: Int) -> List<Expected> {
-  Set.of(entries.map(entry => entry.is_top)).keys().filter_map(is_top => {
-    expected_layer(
-      entries.filter(entry => entry.is_top == is_top and entry.day <= today),
-      today,
-      max_gap,
-    )
+pub fn number(count: Int) -> Text {
+  sign = if count < 0 { "-" } else { "" }
+  "{sign}{tenths(count.abs()).trim_suffix(".0")}"
+}
+
+fn days(minutes: Int) -> Text {
+  if minutes < 144 { "<0.1" } else { tenths(minutes / 144) }
+}
+
+fn least(numbers: [Int]) -> Int { numbers.min() else panic("no numbers") }
+fn most(numbers: [Int]) -> Int { numbers.max() else panic("no numbers") }
+
+// What a minute uses at the worst of these entries, read this many steps warmer and wetter.
+fn Grid.loss(self, entries: [Entry], steps: Int) -> Int {
+  row = @temperatures.count(heading => entries.any(entry => entry.temperature > heading)) + steps
+  column = @moistures.count(heading => entries.any(entry => entry.moisture > heading)) + steps
+  is_listed = row < @temperatures.size and column < @moistures.size
+  whole_tenths
+    / if is_listed { @days[row][column] } else { least(@days.map(cells => least(cells))) }
+}
+
+// A layer's name, and its entries up to the report's time and after it.
+data Layer { name: Text, counted: List<Entry>, later: List<Entry> }
+
+fn Farm.layers(self) -> List<Layer> {
+  @entries.group_by(entry => entry.layer.lower_ascii()).values().map(entries => Layer {
+    name: entries[0].layer,
+    counted: entries.filter(entry => entry.minute <= @now),
+    later: entries.filter(entry => entry.minute > @now),
   })
 }
 
-// How many warnings about the table's edges there should be.
-pub fn expected_edges(entries: [Entry], today: Int) -> Int {
-  var seen = Set<(Bool, Int)>()
-  for entry in entries.filter(entry => entry.day <= today) {
-    if entry.temperature() > 80 { seen.add((entry.is_top, 0)) }
-    if entry.temperature() < 40 { seen.add((entry.is_top, 1)) }
-    if entry.moisture() > 18 { seen.add((entry.is_top, 2)) }
-    if entry.moisture() < 14 { seen.add((entry.is_top, 3)) }
+fn Layer.times(self) -> List<Int> { Set.of(@counted.map(entry => entry.minute)).keys().sorted() }
+
+data Forecast { name: Text, row: Text, end: Int, is_spent: Bool }
+
+fn Farm.forecast(self, layer: Layer) -> Forecast {
+  times = layer.times()
+  limit = @gap_days * day
+
+  // The loss can only change at one of these minutes.
+  changes = (times + times.map(minute => min(minute + limit, @now)) + [@now]).sorted()
+  var used = 0, spent_at: Int? = none
+  for i in 1..changes.size {
+    minute = changes[i - 1]
+    before = most(times.filter(other => other <= minute))
+    after = times.filter(other => other > minute).min()
+    around = layer.counted.filter(entry => entry.minute == before or after == entry.minute)
+    loss = @grid.loss(around, if minute - before >= limit { 1 } else { 0 })
+    total = used + loss * (changes[i] - minute)
+    if used < whole <= total { spent_at = minute + (whole - used).ceil_div(loss) }
+    used = total
   }
 
-  seen.size
+  latest = layer.counted.filter(entry => entry.minute == most(times))
+  end = spent_at else (@now + (whole - used).ceil_div(@grid.loss(latest, 0)))
+  is_spent = spent_at is not none
+  share = tenths(min((used * 1000 + whole / 2) / whole, 999))
+  cells: List<Text> = [
+    layer.name,
+    if is_spent { "100.0% spent" } else { "{share}% {days(end - @now)}" },
+    date(end),
+    number(most(latest.map(entry => entry.temperature))),
+    "{number(most(latest.map(entry => entry.moisture)))}%",
+    moment(most(times)),
+  ]
+
+  Forecast { name: layer.name, row: cells.join(" "), end, is_spent }
+}
+
+fn Farm.reading_warnings(self, layer: Layer) -> List<Text> {
+  above = "Charged at the table's shortest life. The REAL LOSS MAY BE FASTER."
+  below = "Charged as if at the table's edge."
+  (rows, columns) = (@grid.temperatures, @grid.moistures)
+  kinds = [
+    (layer.counted.filter(entry => entry.temperature > most(rows)), "warmer than the table", above),
+    (layer.counted.filter(entry => entry.moisture > most(columns)), "wetter than the table", above),
+    (
+      layer.counted.filter(entry => entry.temperature < least(rows)),
+      "cooler than the table",
+      below,
+    ),
+    (layer.counted.filter(entry => entry.moisture < least(columns)), "drier than the table", below),
+    (layer.later, "later than this report", "Not counted."),
+  ]
+
+  kinds.filter_map(((entries, kind, charge)) => {
+    times = entries.map(entry => entry.minute)
+    (first, last) = (moment(try times.min()), moment(try times.max()))
+    dates = if first == last { "on {first}" } else { "from {first} to {last}" }
+    "- {layer.name}: {times.size.with_noun("reading")} {kind}, {dates}. {charge}"
+  })
+}
+
+fn Farm.gap_warnings(self, layer: Layer) -> List<Text> {
+  times = layer.times()
+  limit = @gap_days * day
+  charge = "The overdue time is charged one step warmer and wetter."
+  var lines = List<Text>()
+  bin_start = least(@entries.map(entry => entry.minute))
+  if times[0] - bin_start > limit {
+    lines.push(
+      "first read on {moment(times[0])}, but the bin's log starts on {moment(bin_start)}. "
+        + "If this grain was in the bin sooner, it has used more than is shown."
+    )
+  }
+
+  for i, from in times {
+    to = times.get(i + 1) else @now
+    if to - from <= limit { continue }
+    lines.push(
+      if i + 1 < times.size {
+        "gap in the log from {moment(from)} to {moment(to)} ({days(to - from)} days). {charge}"
+      } else {
+        "NO READING since {moment(from)} ({days(to - from)} days). {charge} Check this layer."
+      }
+    )
+  }
+
+  lines.map(line => "- {layer.name}: {line}")
+}
+
+// The report's columns are one space apart here.
+pub data Expected { exit_code: Int, lines: List<Text> }
+
+// Returns none if there's nothing to report on.
+pub fn Farm.expected(self) -> Expected? {
+  started = @layers().filter(layer => not layer.counted.is_empty())
+  forecasts = started.map(layer => @forecast(layer))
+  worst = try forecasts.min_by(forecast => forecast.end)
+  is_spent = forecasts.any(forecast => forecast.is_spent)
+  verdict = if is_spent {
+    "The bin's safe storage life is SPENT."
+  } else {
+    "The bin has {days(worst.end - @now)} days left if the latest conditions hold."
+  }
+
+  var lines: List<Text> = ["Safe storage life as of {moment(@now)}", ""]
+  lines.push("Layer Life used Days left Runs out Temp Moisture Last read")
+  lines.append(forecasts.map(forecast => forecast.row))
+  lines.append(["", "{verdict} First to run out: {worst.name} ({date(worst.end)})."])
+
+  warnings = @layers().flat_map(layer => @reading_warnings(layer))
+    + started.flat_map(layer => @gap_warnings(layer))
+  if not warnings.is_empty() { lines.append(["", "Warnings"]) }
+  Expected { exit_code: if is_spent { 1 } else { 0 }, lines: lines + warnings }
 }
