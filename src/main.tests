@@ -1,6 +1,7 @@
 // These tests run the real main on a simulated machine.
 import time
 import server/scenarios { CommandResult, move_clock, run_command, start_command, write_file }
+import ./farms
 import ./model { Entry, Farm, Grid, day }
 import ./samples { sample_table_text }
 
@@ -170,6 +171,30 @@ fn expect_the_models_report(farm: Farm, files: Str) {
 
   expect result.stdout.lines().map(line => line.words().list().join(" ")) == expected.lines
   expect result.exit_code == expected.exit_code and result.stderr == ""
+}
+
+test "any farm's report matches the model, however its logs are split" (seed: u64, split: u8)
+    with scenarios {
+  farm = farms.farm(seed)
+  rows = farm.entries.map(entry => entry.row())
+  at = Int(split) % (rows.size + 1)
+  with_log(rows[..at].join(""), () => {
+    write_file("table", farms.table_text(farm.grid, seed))
+    write_file("more", header + rows[at..].join(""))
+    expect_the_models_report(farm, "-t table log more")
+  })
+}
+
+// A generator that only made spent bins, say, would leave the test above with little to find.
+test "the made-up farms reach every kind of verdict and warning" {
+  reports = List.filled_by(60, i => farms.farm(u64(i))).filter_map(farm => farm.expected())
+  kinds = [
+    "SPENT", "days left if", "warmer than", "wetter than", "cooler than", "drier than",
+    "later than", "first read on", "gap in the log", "NO READING",
+  ]
+  for kind in kinds {
+    expect reports.count(one => one.lines.any(line => line.contains(kind))) >= 10
+  }
 }
 
 // With so few days and layers, readings often share a time and layers often tie.

@@ -1,0 +1,97 @@
+// Makes up farms for the model to judge, and writes their files. They're drawn from a seed, because
+// generated numbers would seldom land on a heading or a gap limit.
+import random { Rng }
+import ./model { Entry, Farm, Grid, day, number, whole_tenths }
+
+fn pick(edit rng: Rng, choices: [Int]) -> Int { rng.choice(choices) else panic("no choices") }
+
+// Every entry that the model can divide by, from 0.1 to 100,000 days.
+fn possible_days() -> List<Int> {
+  var found = List<Int>()
+  for small in 1..=whole_tenths.isqrt() {
+    if whole_tenths % small == 0 { found.append([small, whole_tenths / small]) }
+  }
+
+  found.filter(tenths => tenths <= 1_000_000).sorted()
+}
+
+fn headings(edit rng: Rng, first: Int, widest_step: Int) -> List<Int> {
+  var values: List<Int> = [first]
+  for i in 0..rng.below(5) { values.push(values[i] + rng.between(1, widest_step)) }
+  values
+}
+
+// Each entry is no higher up the list of possible days than the cooler one and the drier one.
+fn grid(edit rng: Rng) -> Grid {
+  temperatures = headings(edit rng, rng.between(-100, 400), 150)
+  moistures = headings(edit rng, rng.between(80, 160), 30)
+  possible = possible_days()
+  top = pick(edit rng, [possible.size - 1, rng.below(possible.size), rng.between(70, 110)])
+  var ranks = List<List<Int>>()
+  for row in 0..temperatures.size {
+    ranks.push([])
+    for column in 0..moistures.size {
+      cooler = if row == 0 { top } else { ranks[row - 1][column] }
+      drier = if column == 0 { top } else { ranks[row][column - 1] }
+      fall = if row + column == 0 { 0 } else { rng.below(8) }
+      ranks[row].push(max(min(cooler, drier) - fall, 0))
+    }
+  }
+
+  Grid { temperatures, moistures, days: ranks.map(cells => cells.map(rank => possible[rank])) }
+}
+
+// On a heading, just to either side of it, or further off.
+fn near(edit rng: Rng, values: [Int]) -> Int {
+  pick(edit rng, values) + pick(edit rng, [0, 0, -1, -1, 1, rng.between(-60, 20)])
+}
+
+// No time at all, a minute, hours, days or months, or within a minute of the gap limit.
+fn wait(edit rng: Rng, limit: Int) -> Int {
+  longest = pick(edit rng, [0, 1, day, limit, limit, 200 * day])
+  if rng.chance(0.3) { limit + rng.between(-1, 1) } else { rng.between(0, longest) }
+}
+
+pub fn farm(seed: u64) -> Farm {
+  var rng = random.new(seed)
+  table_of_days = grid(edit rng)
+  gap_days = pick(edit rng, [1, 14, rng.between(1, 90)])
+  limit = gap_days * day
+
+  // Some logs cross the start of 1970, from which the program counts its minutes.
+  start = pick(edit rng, [-20 * day, 20_700 * day]) + rng.below(day)
+  var entries = List<Entry>()
+  for name in ["Top", "floor", "core", "L1", "L10", "L2"].first_items(rng.between(1, 6)) {
+    var minute = start
+    for _ in 0..rng.between(1, 12) {
+      minute += wait(edit rng, limit)
+      entries.push(Entry {
+        layer: if rng.chance(0.2) { name.upper_ascii() } else { name },
+        minute,
+        temperature: near(edit rng, table_of_days.temperatures),
+        moisture: near(edit rng, table_of_days.moistures),
+      })
+    }
+  }
+
+  rng.shuffle(edit entries)
+  some_reading = pick(edit rng, entries.map(entry => entry.minute))
+  now = some_reading + pick(edit rng, [-1, 0, wait(edit rng, limit), wait(edit rng, limit)])
+  Farm { grid: table_of_days, entries, now, gap_days }
+}
+
+// The table's file, with its rows and its columns in any order.
+pub fn table_text(of: Grid, seed: u64) -> Text {
+  var rng = random.new(seed)
+  var rows = List.filled_by(of.temperatures.size, i => i)
+  var columns = List.filled_by(of.moistures.size, i => i)
+  rng.shuffle(edit rows)
+  rng.shuffle(edit columns)
+  var text = "temperature,{columns.map(column => number(of.moistures[column])).join(",")}\n"
+  for row in rows {
+    cells = columns.map(column => number(of.days[row][column]))
+    text.add("{number(of.temperatures[row])},{cells.join(",")}\n")
+  }
+
+  text
+}
