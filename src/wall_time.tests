@@ -18,3 +18,20 @@ test "the clock stands still for the hour that's repeated in the fall" {
   expect show(on_clock(chicago, change + each(0m, 30m, 59m))) == "2026-11-01 01:59"
   expect show(on_clock(chicago, change + 1h)) == "2026-11-01 02:00"
 }
+
+// Minutes from 2026 to 2029, and seconds within two hours of a change of the clocks.
+type SomeMinute = Int where 29_453_760 <= it <= 31_557_600
+type Nearby = Int where -7200 <= it <= 7200
+
+// The proof that used life stays used takes it for granted that time goes forward.
+test "now never goes back, at any change of the clocks" (minute: SomeMinute, a: Nearby, b: Nearby) {
+  rules = each(
+    "CST6CDT,M3.2.0,M11.1.0",
+    "<+1030>-10:30<+11>-11,M10.1.0,M4.1.0",  // By half an hour, in the southern hemisphere.
+    "CST5CDT,M3.2.0/0,M11.1.0/0",            // Back across midnight.
+  )
+  place = zone.parse_posix(rules) else panic("that's a zone")
+  change = place.previous_change(Moment.from_seconds(minute * 60)) else panic("its clocks change")
+  (sooner, later) = (Duration.from_seconds(min(a, b)), Duration.from_seconds(max(a, b)))
+  expect on_clock(place, change + sooner) <= on_clock(place, change + later)
+}
