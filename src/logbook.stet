@@ -22,6 +22,8 @@ data Columns { time: Size, layer: Size, temperature: Size, moisture: Size }
 data Entry { layer: Text, reading: Reading }
 
 pub fn Logbook.add_file(edit self, text: Str) {
+  claim @keeps_rows_of(old self)
+
   (header, rows) = read_rows(text)
   @add_rows(rows, find_columns(header))
 }

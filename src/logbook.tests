@@ -51,6 +51,20 @@ test "a row that can't be read is refused, and not skipped" {
   expect refusal("{header}2026-10-31,top,50,15,5\n") == "2: expected 4 cells, but found 5"
 }
 
+// As when a farmer writes the date once, for all of a day's rows.
+test "a row with only some of its cells filled in isn't taken for a blank one" {
+  row = each(",top,90,15", "1970-01-01,,,", ",top,,", ",,90,", ",,,15")
+  expect refusal("{header}1970-01-01,floor,50,15\n{row}\n").starts_with("3: ")
+}
+
+// Either could pass for one long cell, which would swallow the hot reading.
+test "stray quotes and lone carriage returns in an ignored column are refused" {
+  columns = "time,layer,temperature,moisture,note"
+  expect refusal("{columns}\n1970-01-01,a,50,15,5\" pipe\n1970-01-01,b,90,15,6\" pipe\n")
+    .starts_with("2: ")
+  expect refusal("{columns}\r1970-01-01,b,90,15,hot\r").starts_with("1: ")
+}
+
 test "a damaged log is read or refused, and never panics" (position: u16, byte: u8?) {
   var bytes = copy "{header}1970-01-01,top,50,15%\n1969-12-31 08:00,\"top\",-5.5,16\n".bytes
   index = Int(position) % bytes.size
