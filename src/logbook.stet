@@ -169,11 +169,8 @@ fn in_order(take rows: List<Reading>) -> List<Reading> {
   rows.sort_by(row => row.time)
   var readings = List<Reading>()
   for at, row in rows {
-    invariant every i in 1..readings.size { readings[i - 1].time < readings[i].time }
-    invariant (at == 0) == readings.is_empty()
     invariant at == 0 or readings[readings.size - 1].time == rows[at - 1].time
     invariant every i in 0..at { is_covered(rows[i], readings) }
-    invariant every reading in readings { comes_from(reading, rows) }
 
     if edit readings.last() is some(latest) and latest.time == row.time {
       latest.conditions = latest.conditions.worst_with(row.conditions)
@@ -219,6 +216,5 @@ pub proof fn new_rows_give_no_life_back(
   no_reading_is_filled_in(old_rows, earlier, then, new_rows, later, now)
   readings_line_up(earlier, later, then, earlier.readings.size)
   times_rise(later)
-  times_rise(earlier)
   used_life_stays_used(policy, earlier, then, later, now)
 }

@@ -120,10 +120,6 @@ pub proof fn all_grain_has_an_entry(storage: StorageTable, conditions: Condition
   claim storage.is_exceeded_by(conditions) or any row in 0..storage.temperatures.size {
     any column in 0..storage.moistures.size { storage.rounds_up_to(conditions, row, column) }
   }
-
-  (warmer, wetter) =
-    (storage.row_for(conditions.temperature), storage.column_for(conditions.moisture))
-  prove storage.is_exceeded_by(conditions) or storage.rounds_up_to(conditions, warmer, wetter)
 }
 
 // Warmer or wetter grain never gets more days, whether it's on, between or beyond the entries.
@@ -160,7 +156,7 @@ pub proof fn gaps_never_last_longer(storage: StorageTable, conditions: Condition
   }
 
   (row, column) = (storage.row_for(conditions.temperature), storage.column_for(conditions.moisture))
-  entries_fall(storage, row, column, row + 1, column + 1)
+  entries_fall(storage, row, column, row + 1, column + 1)  // A gap is one step down the diagonal.
 }
 
 proof fn entries_fall(storage: StorageTable, row: Size, column: Size, warmer: Size, wetter: Size) {

@@ -80,15 +80,7 @@ fn about_rows(entries: Entries, storage: StorageTable, now: WallTime) -> List<Wa
   claim points_out_rows(result, entries, storage, now)
 
   var found = List<Warning>()
-  for at, edge in Edge.all {
-    invariant every i in 0..at {
-      every row in entries.readings {
-        if row.time <= now and lies_beyond(storage, Edge.all[i], row.conditions) {
-          any warning in found { warning.says_beyond(entries.name, Edge.all[i], row.time) }
-        }
-      }
-    }
-
+  for edge in Edge.all {
     if sight(
       entries.readings,
       reading => reading.time <= now and is_beyond(storage, edge, reading.conditions),

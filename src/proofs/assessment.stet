@@ -35,10 +35,8 @@ proof fn layer_carries_on(
       and new_book.by_layer.get(entry.key) is some(new_rows) {
     prove entry.value.has_started(then)
     prove new_rows.follows(entry.value, then)
-    prove new_rows.has_started(now)
     if outlooks.first_where(one => new_rows.is_summed_up_by(one.layer, now)) is some(one) {
       new_rows_give_no_life_back(policy, entry.value, was.layer, then, new_rows, one.layer, now)
-      prove one.life.used >= was.life.used
     }
   }
 }

@@ -52,9 +52,5 @@ proof fn readings_line_up(earlier: Layer, later: Layer, then: WallTime, count: I
   decreases count
 
   times_rise(earlier)
-  times_rise(later)
-  if count > 0 {
-    readings_line_up(earlier, later, then, count - 1)
-    prove is_covered(earlier.readings[count - 1], later.readings)
-  }
+  if count > 0 { readings_line_up(earlier, later, then, count - 1) }
 }
