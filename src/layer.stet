@@ -20,8 +20,19 @@ pub data Layer { name: Text, readings: List<Reading> }
 // next one is a gap.
 pub data Policy { storage: StorageTable, gap_limit: Size }
 
-pub fn Layer.start(self) -> WallTime { @readings[0].time }
-pub fn Layer.latest(self) -> Reading { @readings[@readings.size - 1] }
+pub fn Layer.start(self) -> WallTime {
+  claim @readings.any(reading => reading.time == result)
+  claim every reading in @readings { result <= reading.time }
+
+  @readings[0].time
+}
+
+pub fn Layer.latest(self) -> Reading {
+  claim @readings.has(result)
+  claim every reading in @readings { reading.time <= result.time }
+
+  @readings[@readings.size - 1]
+}
 
 // What a stretch with no reading inside it costs.
 spec fn stretch_cost(policy: Policy, minutes: Int, conditions: Conditions) -> Int {

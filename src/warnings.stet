@@ -122,7 +122,7 @@ fn sight(readings: [Reading], matches: fn(Reading) -> Bool) -> Sighting? {
 pub fn about_gaps(layers: [Layer], gap_limit: Size, now: WallTime) -> List<Warning> {
   claim every layer in layers { points_out_gaps(result, layer, gap_limit, now) }
 
-  // So is a layer that's first read long after another.
+  // A layer that's first read long after another is pointed out too.
   claim every layer in layers {
     if layers.any(other => layer.start() - other.start() > gap_limit) {
       any warning in result {
