@@ -7,7 +7,10 @@
 - **May a correction lower the used share?** The program saves nothing, and works from the files at
   each run. Rule 2 holds as time passes and new readings are added. Editing the table, changing the
   gap limit or entering a reading for a time that's already been reported on rewrites the past, and
-  can move the share either way.
+  can move the share either way. That's easy to do by accident, since a date alone is the start of
+  its day: report in the evening, add a cooler reading with just today's date, and the share falls,
+  which could even revive a layer that was spent that day. Preventing it would take saving each
+  report's shares, or holding back a date's reading until its day is over.
 - **Which layer is the worst?** The one that runs out first, even if another has used more so far.
 - **How fast does grain spoil above the table?** Nothing says, so it's charged at the table's
   shortest life, with a warning that the real loss may be faster.

@@ -38,7 +38,9 @@ table for your own crop.
 
 **A log** has these four columns, in any order, and any others are ignored. Its rows can be in any
 order too. Times are on the local clock, with no zone. Give each layer a reading on the day it's
-filled, since its life is counted from its first reading.
+filled, since its life is counted from its first reading. If you add a reading after running a
+report that day, write the time as well: a date alone means the start of the day, so it rewrites
+hours that were already charged, and can lower the share.
 
     time,layer,temperature,moisture
     2026-10-01,top,60,16
@@ -59,21 +61,49 @@ known, the program leans toward more loss.
 | Readings later than the report | Not counted, with a warning. |
 
 ## What's proved, and what's tested
-Proved, for any table and any layer's readings in time order:
-- The used share is the sum of what each stretch costs, up to 100%. Every minute costs something
-  until the layer is spent, including in gaps and beyond the table.
-- With the same table and gap limit, the used share never falls as time passes and later readings
-  are added, and a spent layer stays spent. Rounding it for display can't make it fall, or show 100%
-  for a layer that isn't spent.
-- A table entry reads as it was written, and grain above the table gets its shortest life. Warmer or
-  wetter grain never gets more days, and nor does a gap.
+The proofs are for any table and any rows, in any order. They start once the files' text has been
+read into numbers, and they're about runs that finish.
+
+**Charging**
+- Each row that's been read is filed under its layer. Sorting and merging leave out only the rows
+  that are later than the report, and give each minute the warmest and wettest that was logged for
+  it.
+- The used share is the sum of what each stretch costs, up to 100%. A stretch uses its exact share,
+  rounded up. Every minute costs something until the layer is spent, including in gaps and beyond
+  the table.
+- The entry that's read is the one under "How time is charged": on, between, below or above the
+  entries, and for a gap. Warmer or wetter grain never gets more days, and nor does a gap.
+- A gap costs more than the same time would if it were measured, if the table's days fall at each
+  step warmer and wetter, and the grain isn't already at the shortest life or spent.
 - If grain stayed no warmer or wetter than the readings around a stretch, it's charged at least what
   the table gives for that grain.
-- The forecast ends in the minute that the life would run out at the latest reading.
-- No layer has fewer days left than the bin, and the bin is spent exactly when a layer is.
-- Every wait between two readings that's over the gap limit is found.
 
-Only tested: reading the files, sorting and merging readings, which entry is picked between entries
-or for a gap, the date on which a spent layer ran out, the other warnings, the clock, the report's
-text and the exit codes. The whole command is compared with an independent day-by-day model on
-generated logs, and is run on a year of hourly readings for 100 layers.
+**Used life stays used**
+- From one report to a later one, with the same table and gap limit, no layer drops out, no share
+  falls, and a spent layer or bin stays spent. That covers any new rows from the first report's time
+  on, and second readings for a minute that has one. It doesn't cover other rows for an earlier
+  time, which can lower the share (see NOTES.md).
+- Rounding a share for display can't make it fall, or show 100% for a layer that isn't spent.
+
+**The forecast and the bin**
+- The forecast ends in the minute that the life would run out at the latest reading.
+- Every layer that has a row by the report's time is judged, from its own rows. No layer has fewer
+  days left than the bin, and once the report is printed, the run ends as spent exactly when a layer
+  is.
+
+**Warnings**
+- Each wait that's over the gap limit gets a warning, including that of a log that has stopped. So
+  every minute of a layer's life with no recent reading is within a warning's dates.
+- So is each counted row that's beyond an edge of the table, and each row that's too late to count.
+- A line is printed for every warning.
+
+Only tested: reading the files and options, the clock, the date on which a spent layer ran out and
+so which of two spent layers is named, ties, the order of the layers, that a late start's warning
+reaches the report, that no warning is a false alarm, the report's wording and the figures' places
+in it, and the numbers of the exit codes. Everything that the command prints is compared with an
+independent model in exact fractions, on generated tables of up to 5 by 5 entries, and logs of up to
+six layers that are timed to the minute and can span many months. It's also run on a year of hourly
+readings for 100 layers.
+
+Checked on every run, and not proved: that the table which was read is full and in order, and never
+gives worse grain more days.
