@@ -129,7 +129,6 @@ pub proof fn unmeasured_time_is_pointed_out(
   }
 
   entries = book.by_layer[key]
-  prove entries.has_started(now)
   if assess(policy, book, now) returns some(found)
       and found.outlooks.first_where(one => entries.is_summed_up_by(one.layer, now)) is some(one) {
     gaps_span_unmeasured_time(found.warnings, one.layer, policy.gap_limit, now, minute)

@@ -215,6 +215,5 @@ pub proof fn new_rows_give_no_life_back(
   old_readings_are_covered(old_rows, earlier, then, new_rows, later, now)
   no_reading_is_filled_in(old_rows, earlier, then, new_rows, later, now)
   readings_line_up(earlier, later, then, earlier.readings.size)
-  times_rise(later)
   used_life_stays_used(policy, earlier, then, later, now)
 }
