@@ -65,6 +65,12 @@ test "stray quotes and lone carriage returns in an ignored column are refused" {
   expect refusal("{columns}\r1970-01-01,b,90,15,hot\r").starts_with("1: ")
 }
 
+test "two ditto marks don't hide the hot readings between them" {
+  rows = "1970-01-02,top,40,14,\"\n1970-01-05,top,80,18,hot\n1970-01-06,top,80,18,\"\n"
+  expect refusal("time,layer,temperature,moisture,note\n1970-01-01,top,40,14,fan on\n{rows}")
+    .starts_with("3: ")
+}
+
 test "a damaged log is read or refused, and never panics" (position: u16, byte: u8?) {
   var bytes = copy "{header}1970-01-01,top,50,15%\n1969-12-31 08:00,\"top\",-5.5,16\n".bytes
   index = Int(position) % bytes.size
