@@ -71,6 +71,43 @@ test "two ditto marks don't hide the hot readings between them" {
     .starts_with("3: ")
 }
 
+// A log with a column of notes at this position, and a reading on a new day for each note.
+fn log_with_notes(notes: [Text], position: Size, line_end: Str) -> Text {
+  var rows: List<List<Text>> = [["time", "layer", "temperature", "moisture"]]
+  rows[0].insert(position, "note")
+  for i, note in notes {
+    rows.push([wall_time.show(i * day), "top", "50", "15"])
+    rows[i + 1].insert(position, note)
+  }
+
+  rows.map(cells => cells.join(",") + line_end).join("")
+}
+
+table Scribble | typed: Str {
+  nothing      | ""
+  word         | "fan"
+  ditto        | "\""
+  opening      | "\"fan"
+  closing      | "5\""
+  quoted       | "\"fan, on\""
+  doubled      | "\"\""
+}
+
+test "whatever is typed in the notes, a log is refused or has a reading for every line" (
+  scribbles: [Scribble; 4],
+) {
+  notes = scribbles.map(scribble => Text(scribble.typed))
+  text = log_with_notes(notes, each(0..=4), each("\n", "\r\n"))
+  layers = layers_on(9, [text]) catch _ { return }
+  expect layers == [layer_of("top", List.filled_by(4, i => (i, 50, 15)))]
+}
+
+test "a spreadsheet's note can have quotes, commas and several lines" {
+  note = each("\"\"\"\"", "\"a, b, c, d, e, f\"", "\"fan on,\nroof, hatch, door\n\nshut\"")
+  expect layers_on(9, [log_with_notes([note, note], each(0..=4), "\r\n")])
+    == [layer_of("top", [(0, 50, 15), (1, 50, 15)])]
+}
+
 test "a damaged log is read or refused, and never panics" (position: u16, byte: u8?) {
   var bytes = copy "{header}1970-01-01,top,50,15%\n1969-12-31 08:00,\"top\",-5.5,16\n".bytes
   index = Int(position) % bytes.size
