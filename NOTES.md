@@ -31,6 +31,8 @@
 - Temperatures and moistures are rounded to four decimal places as they're read.
 - Blank rows are skipped. Any other row that can't be read stops the run, since skipping it could
   hide a hot reading.
+- A quoted cell may run over several lines, unless it also has as many commas as a row. Then it's
+  refused, since it may be two stray quotes with readings between them.
 - A date with no time is the start of that day, and seconds are dropped.
 - Layer names that differ only in case are one layer, shown as it was first spelled.
 - Layers are listed in the order that the logs first name them.

@@ -23,12 +23,22 @@ pub fn read_rows(text: Str) -> (Row, List<Row>) {
       fail row.error("expected {header.cells.size.with_noun("cell")}, but found {row.cells.size}")
     }
 
+    if reader.row.any(cell => could_hide_a_row(cell, row.cells.size)) {
+      fail row.error("a quote (\") runs on to a later line, and could hide the rows in between")
+    }
+
     rows.push(row)
   }
 
   if rows.is_empty() { fail BadInput { line: 1, message: "the file is empty" } }
   header = rows.remove(0)
   (header, rows)
+}
+
+// Two stray quotes in a column, such as ditto marks, make one cell of all that's between them. That
+// takes in a row's worth of commas, which tells it from a note that's merely on several lines.
+fn could_hide_a_row(cell: Str, width: Size) -> Bool {
+  cell.has('\n') and cell.count(",") >= width - 1
 }
 
 // Loggers and spreadsheets write more digits than they measure, so these two round.

@@ -68,7 +68,7 @@ test "stray quotes and lone carriage returns in an ignored column are refused" {
 test "two ditto marks don't hide the hot readings between them" {
   rows = "1970-01-02,top,40,14,\"\n1970-01-05,top,80,18,hot\n1970-01-06,top,80,18,\"\n"
   expect refusal("time,layer,temperature,moisture,note\n1970-01-01,top,40,14,fan on\n{rows}")
-    .starts_with("3: ")
+    == "3: a quote (\") runs on to a later line, and could hide the rows in between"
 }
 
 // A log with a column of notes at this position, and a reading on a new day for each note.
