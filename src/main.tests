@@ -134,6 +134,17 @@ test "a log that has stopped is pointed out" with scenarios {
   })
 }
 
+// One step warmer would allow 25 days, and leave the layer with life to spare.
+test "a gap that's charged at the shortest life says so" with scenarios {
+  with_log("2026-10-01,top,40,17\n2026-10-24,top,40,17\n", () => {
+    expect report_on("2026-10-24").stdout.contains("SPENT")
+    expect warnings_on("2026-10-24") == [
+      "- top: gap in the log from 2026-10-01 to 2026-10-24 (23.0 days). "
+        + "The overdue time is charged at the table's shortest life.",
+    ]
+  })
+}
+
 test "readings beyond each edge of the table are pointed out" with scenarios {
   on_edges = "2026-10-01,a,80,18\n2026-10-02,a,40,14\n"
   beyond = "2026-10-03,b,81,14\n2026-10-01,b,90,19\n2026-10-02,c,39,13\n2026-10-02,c,50,15\n"
