@@ -200,8 +200,18 @@ test "any farm's report matches the model, however its logs are split" (seed: u6
 test "the made-up farms reach every kind of verdict and warning" {
   reports = List.filled_by(60, i => farms.farm(u64(i))).filter_map(farm => farm.expected())
   kinds = [
-    "SPENT", "days left if", "warmer than", "wetter than", "cooler than", "drier than",
-    "later than", "first read on", "gap in the log", "NO READING",
+    "SPENT",
+    "days left if",
+    "warmer than",
+    "wetter than",
+    "cooler than",
+    "drier than",
+    "later than",
+    "first read on",
+    "gap in the log",
+    "NO READING",
+    "is charged one step",
+    "is charged at the table's shortest",
   ]
   for kind in kinds {
     expect reports.count(one => one.lines.any(line => line.contains(kind))) >= 10

@@ -41,13 +41,17 @@ fn days(minutes: Int) -> Text {
 fn least(numbers: [Int]) -> Int { numbers.min() else panic("no numbers") }
 fn most(numbers: [Int]) -> Int { numbers.max() else panic("no numbers") }
 
-// What a minute uses at the worst of these entries, read this many steps warmer and wetter.
-fn Grid.loss(self, entries: [Entry], steps: Int) -> Int {
+// The days for the worst of these entries, read this many steps warmer and wetter, or none if
+// that's off the table.
+fn Grid.listed_days(self, entries: [Entry], steps: Int) -> Int? {
   row = @temperatures.count(heading => entries.any(entry => entry.temperature > heading)) + steps
   column = @moistures.count(heading => entries.any(entry => entry.moisture > heading)) + steps
-  is_listed = row < @temperatures.size and column < @moistures.size
-  whole_tenths
-    / if is_listed { @days[row][column] } else { least(@days.map(cells => least(cells))) }
+  if row < @temperatures.size and column < @moistures.size { @days[row][column] } else { none }
+}
+
+// What a minute uses.
+fn Grid.loss(self, entries: [Entry], steps: Int) -> Int {
+  whole_tenths / (@listed_days(entries, steps) else least(@days.map(cells => least(cells))))
 }
 
 // A layer's name, and its entries up to the report's time and after it.
@@ -126,7 +130,6 @@ fn Farm.reading_warnings(self, layer: Layer) -> List<Text> {
 fn Farm.gap_warnings(self, layer: Layer) -> List<Text> {
   times = layer.times()
   limit = @gap_days * day
-  charge = "The overdue time is charged one step warmer and wetter."
   var lines = List<Text>()
   bin_start = least(@entries.map(entry => entry.minute))
   if times[0] - bin_start > limit {
@@ -139,6 +142,13 @@ fn Farm.gap_warnings(self, layer: Layer) -> List<Text> {
   for i, from in times {
     to = times.get(i + 1) else @now
     if to - from <= limit { continue }
+    around = layer.counted.filter(entry => from <= entry.minute <= to)
+    charge = if @grid.listed_days(around, 1) is none {
+      "The overdue time is charged at the table's shortest life."
+    } else {
+      "The overdue time is charged one step warmer and wetter."
+    }
+
     lines.push(
       if i + 1 < times.size {
         "gap in the log from {moment(from)} to {moment(to)} ({days(to - from)} days). {charge}"
