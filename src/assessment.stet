@@ -39,9 +39,7 @@ pub fn assess(policy: Policy, book: Logbook, now: WallTime) -> Assessment? {
 
   // The warnings go by the same table and gap limit as the charges.
   claim if result is some(found) {
-    every one in found.outlooks {
-      points_out_gaps(found.warnings, one.layer, policy.gap_limit, now)
-    }
+    every one in found.outlooks { points_out_gaps(found.warnings, one.layer, policy, now) }
       and every _, entries in book.by_layer {
         points_out_rows(found.warnings, entries, policy.storage, now)
       }
@@ -52,7 +50,7 @@ pub fn assess(policy: Policy, book: Logbook, now: WallTime) -> Assessment? {
     now,
     outlooks: try Outlooks.of(layers.map(layer => bin.outlook(policy, layer, now))),
     warnings: warnings.about_readings(book, policy.storage, now)
-      + warnings.about_gaps(layers, policy.gap_limit, now),
+      + warnings.about_gaps(layers, policy, now),
   }
 }
 
@@ -131,6 +129,6 @@ pub proof fn unmeasured_time_is_pointed_out(
   entries = book.by_layer[key]
   if assess(policy, book, now) returns some(found)
       and found.outlooks.first_where(one => entries.is_summed_up_by(one.layer, now)) is some(one) {
-    gaps_span_unmeasured_time(found.warnings, one.layer, policy.gap_limit, now, minute)
+    gaps_span_unmeasured_time(found.warnings, one.layer, policy, now, minute)
   }
 }

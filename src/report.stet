@@ -5,7 +5,7 @@ import ./assessment { Assessment }
 import ./bin { Outlook, Outlooks }
 import ./cells { plain }
 import ./life { Life, minutes_per_day, whole_life }
-import ./storage_table { Days }
+import ./storage_table { Days, GapCharge }
 import ./wall_time { WallTime }
 import ./warnings { Concern, Sighting, Warning }
 
@@ -74,15 +74,21 @@ fn describe(concern: Concern) -> Text {
 
       "{readings_text(seen, "{edge.name} than the table")}. {charge}"
     }
-    :gap(gap) => "gap in the log from {wall_time.show(gap.from)} to {wall_time.show(gap.to)} "
-      + "({days_text(gap.to - gap.from)} days). The overdue time is charged one step warmer and wetter."
-    :overdue(gap) =>
+    :gap(gap, charge) =>
+      "gap in the log from {wall_time.show(gap.from)} to {wall_time.show(gap.to)} "
+        + "({days_text(gap.to - gap.from)} days). {charge_text(charge)}"
+    :overdue(gap, charge) =>
       "NO READING since {wall_time.show(gap.from)} ({days_text(gap.to - gap.from)} days). "
-        + "The overdue time is charged one step warmer and wetter. Check this layer."
+        + "{charge_text(charge)} Check this layer."
     :late_start(gap) => "first read on {wall_time.show(gap.to)}, but the bin's log starts on {wall_time.show(gap.from)}. "
       + "If this grain was in the bin sooner, it has used more than is shown."
     :after_report(seen) => "{readings_text(seen, "later than this report")}. Not counted."
   }
+}
+
+table charge_text(charge: GapCharge) -> Str {
+  :next_step     => "The overdue time is charged one step warmer and wetter."
+  :shortest_life => "The overdue time is charged at the table's shortest life."
 }
 
 fn readings_text(seen: Sighting, kind: Str) -> Text {

@@ -97,6 +97,24 @@ pub fn StorageTable.gap_days(self, conditions: Conditions) -> SafeDays {
   @entry(@row_for(conditions.temperature) + 1, @column_for(conditions.moisture) + 1)
 }
 
+pub type GapCharge = next_step | shortest_life
+
+// Says which entry `gap_days` reads, for a warning to name.
+pub fn StorageTable.gap_charge(self, conditions: Conditions) -> GapCharge {
+  claim match result {
+    :shortest_life => @gap_days(conditions) == @shortest_life()
+    :next_step => any row in 1..@temperatures.size {
+      any column in 1..@moistures.size {
+        @rounds_up_to(conditions, row - 1, column - 1)
+          and @gap_days(conditions) == @days[row][column]
+      }
+    }
+  }
+
+  (row, column) = (@row_for(conditions.temperature), @column_for(conditions.moisture))
+  if @has_entry(row + 1, column + 1) { :next_step } else { :shortest_life }
+}
+
 fn StorageTable.row_for(self, temperature: Temperature) -> Size {
   @temperatures.find_where(heading => heading >= temperature) else @temperatures.size
 }
@@ -105,14 +123,14 @@ fn StorageTable.column_for(self, moisture: Moisture) -> Size {
   @moistures.find_where(heading => heading >= moisture) else @moistures.size
 }
 
+fn StorageTable.has_entry(self, row: Size, column: Size) -> Bool {
+  row < @temperatures.size and column < @moistures.size
+}
+
 // Past the warm or the wet edge, the nearest entry would be too generous by an unknown amount, so
 // this takes the worst that the table has.
 fn StorageTable.entry(self, row: Size, column: Size) -> SafeDays {
-  if row < @temperatures.size and column < @moistures.size {
-    @days[row][column]
-  } else {
-    @shortest_life()
-  }
+  if @has_entry(row, column) { @days[row][column] } else { @shortest_life() }
 }
 
 // The claims of `safe_days` and `gap_days` leave no grain out.

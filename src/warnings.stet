@@ -1,8 +1,8 @@
 // Finds what the figures can't vouch for: gaps in the log, and readings beyond the table.
 import ./conditions { Conditions }
-import ./layer { Layer, Reading }
+import ./layer { Layer, Policy, Reading }
 import ./logbook { Entries, Logbook }
-import ./storage_table { StorageTable }
+import ./storage_table { GapCharge, StorageTable }
 import ./wall_time { WallTime }
 
 pub data Warning { layer: Text, concern: Concern }
@@ -10,9 +10,9 @@ pub data Warning { layer: Text, concern: Concern }
 pub type Concern =
   | beyond_table(Edge, Sighting)
   | after_report(Sighting)
-  | late_start(Gap)  // from the bin's first reading to the layer's
-  | gap(Gap)         // between two readings
-  | overdue(Gap)     // from the latest reading to the report
+  | late_start(Gap)          // from the bin's first reading to the layer's
+  | gap(Gap, GapCharge)      // between two readings
+  | overdue(Gap, GapCharge)  // from the latest reading to the report
 
 pub table Edge | is_above: Bool {
   warmer       | true
@@ -119,12 +119,12 @@ fn sight(readings: [Reading], matches: fn(Reading) -> Bool) -> Sighting? {
   Sighting { count: times.size, first: try times.min(), last: try times.max() }
 }
 
-pub fn about_gaps(layers: [Layer], gap_limit: Size, now: WallTime) -> List<Warning> {
-  claim every layer in layers { points_out_gaps(result, layer, gap_limit, now) }
+pub fn about_gaps(layers: [Layer], policy: Policy, now: WallTime) -> List<Warning> {
+  claim every layer in layers { points_out_gaps(result, layer, policy, now) }
 
   // A layer that's first read long after another is pointed out too.
   claim every layer in layers {
-    if layers.any(other => layer.start() - other.start() > gap_limit) {
+    if layers.any(other => layer.start() - other.start() > policy.gap_limit) {
       any warning in result {
         warning.layer == layer.name and warning.concern is :late_start(_)
       }
@@ -133,88 +133,93 @@ pub fn about_gaps(layers: [Layer], gap_limit: Size, now: WallTime) -> List<Warni
 
   bin_start = layers.map(layer => layer.start()).min() else return []
   var found = List<Warning>()
-  for layer in layers { found.append(about_layer(layer, bin_start, gap_limit, now)) }
+  for layer in layers { found.append(about_layer(layer, bin_start, policy, now)) }
   found
 }
 
 // Each wait that's over the limit has its own warning, including the one that's still going on.
-pub spec fn points_out_gaps(
-  found: [Warning],
-  layer: Layer,
-  gap_limit: Size,
-  now: WallTime,
-) -> Bool {
-  last = layer.readings[layer.readings.size - 1].time
-  (now - last <= gap_limit
-      or found.has(Warning { layer: layer.name, concern: :overdue(Gap { from: last, to: now }) }))
-    and every i in 1..layer.readings.size {
-      (from, to) = (layer.readings[i - 1].time, layer.readings[i].time)
-      if to - from > gap_limit {
-        found.has(Warning { layer: layer.name, concern: :gap(Gap { from, to }) })
-      }
+// It names the charge for the same conditions that `Layer.life_at` charges that wait at.
+pub spec fn points_out_gaps(found: [Warning], layer: Layer, policy: Policy, now: WallTime) -> Bool {
+  last = layer.readings[layer.readings.size - 1]
+  (now - last.time <= policy.gap_limit or found.has(Warning {
+    layer: layer.name,
+    concern: :overdue(Gap { from: last.time, to: now }, policy.storage.gap_charge(last.conditions)),
+  })) and points_out_past_gaps(found, layer, policy)
+}
+
+spec fn points_out_past_gaps(found: [Warning], layer: Layer, policy: Policy) -> Bool {
+  every i in 1..layer.readings.size {
+    (from, to) = (layer.readings[i - 1], layer.readings[i])
+    charge = policy.storage.gap_charge(from.conditions.worst_with(to.conditions))
+    if to.time - from.time > policy.gap_limit {
+      found.has(Warning {
+        layer: layer.name,
+        concern: :gap(Gap { from: from.time, to: to.time }, charge),
+      })
     }
+  }
 }
 
 pub spec fn Warning.says_unmeasured(self, name: Text, minute: WallTime) -> Bool {
-  @layer == name and @concern is :gap(gap) | :overdue(gap) and gap.from <= minute < gap.to
+  @layer == name and @concern is :gap(gap, _) | :overdue(gap, _) and gap.from <= minute < gap.to
 }
 
 pub proof fn gaps_span_unmeasured_time(
   found: [Warning],
   layer: Layer,
-  gap_limit: Size,
+  policy: Policy,
   now: WallTime,
   minute: WallTime,
 ) {
-  require points_out_gaps(found, layer, gap_limit, now)
+  require points_out_gaps(found, layer, policy, now)
   require layer.readings.any(reading => reading.time <= minute) and minute < now
-  require not layer.readings.any(reading => minute - gap_limit < reading.time <= minute)
+  require not layer.readings.any(reading => minute - policy.gap_limit < reading.time <= minute)
 
   claim any warning in found { warning.says_unmeasured(layer.name, minute) }
 
   if layer.readings.find_last_where(reading => reading.time <= minute) is some(at) {
-    prove minute - layer.readings[at].time >= gap_limit
+    prove minute - layer.readings[at].time >= policy.gap_limit
     if at + 1 < layer.readings.size { prove layer.readings[at + 1].time > minute }
   }
 }
 
-fn about_layer(layer: Layer, bin_start: WallTime, gap_limit: Size, now: WallTime) -> List<Warning> {
-  claim points_out_gaps(result, layer, gap_limit, now)
-  claim (layer.start() - bin_start > gap_limit)
+fn about_layer(layer: Layer, bin_start: WallTime, policy: Policy, now: WallTime) -> List<Warning> {
+  claim points_out_gaps(result, layer, policy, now)
+  claim (layer.start() - bin_start > policy.gap_limit)
     == result.any(warning => warning.layer == layer.name and warning.concern is :late_start(_))
 
   var found = List<Warning>()
-  if gap_between(bin_start, layer.start(), gap_limit) is some(gap) {
+  if gap_between(bin_start, layer.start(), policy.gap_limit) is some(gap) {
     found.push(Warning { layer: layer.name, concern: :late_start(gap) })
   }
 
-  found.append(gaps_in(layer, gap_limit)
-    .map(gap => Warning { layer: layer.name, concern: :gap(gap) }))
+  found.append(about_past_gaps(layer, policy))
 
-  if gap_between(layer.latest().time, now, gap_limit) is some(gap) {
-    found.push(Warning { layer: layer.name, concern: :overdue(gap) })
+  if gap_between(layer.latest().time, now, policy.gap_limit) is some(gap) {
+    charge = policy.storage.gap_charge(layer.latest().conditions)
+    found.push(Warning { layer: layer.name, concern: :overdue(gap, charge) })
   }
 
   found
 }
 
-fn gaps_in(layer: Layer, gap_limit: Size) -> List<Gap> {
+fn about_past_gaps(layer: Layer, policy: Policy) -> List<Warning> {
   // Every wait between readings that's over the limit is found, and no shorter one.
-  claim every i in 1..layer.readings.size {
-    (from, to) = (layer.readings[i - 1].time, layer.readings[i].time)
-    if to - from > gap_limit { result.has(Gap { from, to }) }
+  claim points_out_past_gaps(result, layer, policy)
+  claim every warning in result {
+    warning.concern is :gap(gap, _) and gap.to - gap.from > policy.gap_limit
   }
 
-  claim every gap in result { gap.to - gap.from > gap_limit }
-
-  var gaps = List<Gap>()
+  var found = List<Warning>()
   for i in 1..layer.readings.size {
-    if gap_between(layer.readings[i - 1].time, layer.readings[i].time, gap_limit) is some(gap) {
-      gaps.push(gap)
+    (from, to) = (layer.readings[i - 1], layer.readings[i])
+    if gap_between(from.time, to.time, policy.gap_limit) is some(gap) {
+      charge = policy.storage.gap_charge(from.conditions.worst_with(to.conditions))
+      found.push(Warning { layer: layer.name, concern: :gap(gap, charge) })
     }
   }
 
-  gaps
+  found
 }
 
 fn gap_between(from: WallTime, to: WallTime, gap_limit: Size) -> Gap? {
