@@ -24,6 +24,13 @@ data Entry { layer: Text, reading: Reading }
 pub fn Logbook.add_file(edit self, text: Str) {
   claim @keeps_rows_of(old self)
 
+  // Every row that's read from the text is handed on.
+  claim if succeeds {
+    any read_rows(given) returned file {
+      given == text and Logbook.add_rows(rows: file.1) returned _
+    }
+  }
+
   (header, rows) = read_rows(text)
   @add_rows(rows, find_columns(header))
 }

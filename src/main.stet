@@ -59,6 +59,10 @@ fn report_time(as_of: Text?) -> WallTime {
 
 fn run(options: Options) -> Exit {
   claim before assess(policy, _, _) { policy.gap_limit == options.max_gap * 24 * 60 }
+  claim before assess(_, _, moment) {
+    any report_time(as_of) returned chosen { as_of == options.as_of and chosen == moment }
+  }
+
   claim before assess(_, _, _) { Logbook.add_file.calls.size == options.logs.size }
 
   // It prints the assessment's report and nothing else, and exits by the worst layer.

@@ -30,6 +30,9 @@ pub fn text(found: Assessment) -> Text {
 }
 
 fn warning_line(warning: Warning) -> Text {
+  // `text`'s claim leans on this function, so it would hold even if a warning came out blank.
+  claim result.bytes.starts_with("- ") and result.bytes.ends_with("\n")
+
   "- {printf.replace_control_chars(warning.layer)}: {describe(warning.concern)}\n"
 }
 
