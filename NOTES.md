@@ -1,19 +1,38 @@
 # Notes
 
 ## Open questions about the spec
+- **May a late entry lower the used share, or bring a spent layer back?** The spec says never, but
+  today it can, with no warning. The program saves nothing, and works from the files at each run, so
+  rule 2 holds only while new readings are for the last report's time or later. An earlier reading,
+  or a change to the table or the gap limit, rewrites the past. That's easy to do by accident, since
+  a date alone is the start of its day. With examples/table.csv, `2026-10-01 12:00,top,80,17` is
+  SPENT at 18:00 on 2026-10-12. Add `2026-10-12,top,40,14`, and it has 33.7 days left. The choices:
+  - Save each layer's highest share in a file. Only this keeps the rule in every case, but a
+    mistyped reading would then stick until someone resets it, as they would for each refill.
+  - Take a date alone as the end of its day. That mends the case above, but not yesterday's reading
+    entered today. It changes what existing logs mean, and a new reading counts up to a day late.
+  - Leave it, and have farmers write the time, as README.md asks.
 - **When does a layer's life begin?** Bins are often filled a layer at a time, so it begins at the
   layer's own first reading, and field or truck time before that isn't known. A layer whose log
-  starts long after the bin's is pointed out, in case its grain was already there.
-- **May a correction lower the used share?** The program saves nothing, and works from the files at
-  each run. Rule 2 holds as time passes and new readings are added. Editing the table, changing the
-  gap limit or entering a reading for a time that's already been reported on rewrites the past, and
-  can move the share either way. That's easy to do by accident, since a date alone is the start of
-  its day: report in the evening, add a cooler reading with just today's date, and the share falls,
-  which could even revive a layer that was spent that day. Preventing it would take saving each
-  report's shares, or holding back a date's reading until its day is over.
+  starts more than the gap limit after the bin's is pointed out, in case its grain was already
+  there. One that starts sooner isn't, so a misspelled name quietly starts a fresh layer, and a
+  spent bin can show days left. Every late start could get a warning, or the layers could be listed
+  beforehand.
+- **Can a layer have several probes?** Only readings for the same minute are merged. If probes are
+  read at 08:00, 08:01 and 08:02 each day and the middle one is hot, it's charged for two minutes a
+  day, with no warning. Readings within an hour, say, could be merged instead.
+- **Is a reading far below the table real?** A failed probe's -999 or 0 counts as a measurement, at
+  the table's coolest row or driest column, with a warning. It could count as a gap instead, but
+  someone has to say where real cold ends.
+- **Should a log that may be cut short be refused?** A last line with no line end is accepted, as
+  editors often write one, though its 16 may have been 16.8. So is a log with only a header, and a
+  layer that was only in that log drops out of the report. Neither gets a warning.
 - **Which layer is the worst?** The one that runs out first, even if another has used more so far.
 - **How fast does grain spoil above the table?** Nothing says, so it's charged at the table's
-  shortest life, with a warning that the real loss may be faster.
+  shortest life, with a warning that the real loss may be faster. That's so even for cold grain
+  that's only too wet, and for a gap in the wettest column or the warmest row. With
+  examples/table.csv, grain at 30° and 17.5% has 200 days, but is spent after 22 with no reading.
+  Keeping to the nearest row or column would be gentler, and less safe.
 
 ## Rules that must always hold
 1. Every stretch of time uses its share of a layer's life: ten days in conditions that allow forty

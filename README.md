@@ -38,13 +38,20 @@ table for your own crop.
 
 **A log** has these four columns, in any order, and any others are ignored. Its rows can be in any
 order too. Times are on the local clock, with no zone. Give each layer a reading on the day it's
-filled, since its life is counted from its first reading. If you add a reading after running a
-report that day, write the time as well: a date alone means the start of the day, so it rewrites
-hours that were already charged, and can lower the share.
+filled, since its life is counted from its first reading.
 
     time,layer,temperature,moisture
     2026-10-01,top,60,16
     2026-10-11 14:30,top,57,15.5
+
+- **Write the time, and enter a reading before you run the next report.** A date alone means the
+  start of that day. A reading for a time that's already been reported on can lower the share, and
+  can even bring a spent layer back.
+- **Spell a layer's name the same way each time.** Only case is ignored, so "top 1" and "top1" are
+  two layers, each with part of the loss.
+- **Give each probe its own layer name,** unless they're all logged in the same minute. Otherwise a
+  cool probe that's read a minute later hides a hot one.
+- **Leave out a failed probe's rows,** so that they count as a gap. A -999 is taken for cold grain.
 
 ## How time is charged
 Ten days in conditions that allow forty use a quarter of a layer's life. Where something isn't
@@ -82,7 +89,8 @@ read into numbers, and they're about runs that finish.
 - From one report to a later one, with the same table and gap limit, no layer drops out, no share
   falls, and a spent layer or bin stays spent. That covers any new rows from the first report's time
   on, and second readings for a minute that has one. It doesn't cover other rows for an earlier
-  time, which can lower the share (see NOTES.md).
+  time, such as one with just today's date that's added after today's report. Those can lower the
+  share and bring a spent layer back (see NOTES.md).
 - Rounding a share for display can't make it fall, or show 100% for a layer that isn't spent.
 
 **The forecast and the bin**
@@ -95,6 +103,7 @@ read into numbers, and they're about runs that finish.
 - Each wait that's over the gap limit gets a warning, including that of a log that has stopped. So
   every minute of a layer's life with no recent reading is within a warning's dates.
 - So is each counted row that's beyond an edge of the table, and each row that's too late to count.
+- A gap's warning goes by the entry that the gap is charged at: the next step, or the shortest life.
 - A line is printed for every warning.
 
 Only tested: reading the files and options, the clock, the date on which a spent layer ran out and
