@@ -13,6 +13,23 @@ fn with_log(rows: Str, scene: fn()) {
   scenarios.run(main, autostart: false, files: [("table", sample_table_text), ("log", log)], scene)
 }
 
+// The same with the figures of examples/table.csv.
+fn with_example_table(rows: Str, scene: fn()) {
+  days = """
+    temperature,14,15,16,17,18
+    30,1200,700,450,300,200
+    40,760,440,270,180,120
+    50,340,200,120,80,55
+    60,150,90,55,35,25
+    70,85,50,30,20,14
+    80,45,28,17,11,8
+    """
+  with_log(rows, () => {
+    write_file("table", days)
+    scene()
+  })
+}
+
 fn report_on(as_of: Str) -> CommandResult { run_command("--table table log --as-of '{as_of}'") }
 
 fn refused(message: Str) -> CommandResult {
@@ -281,5 +298,119 @@ test "a second reading for the latest minute can raise the share, and can't lowe
     write_file("wetter", "{header}2026-10-01,top,40,18\n")
     expect run_command("-t table log milder --as-of 2026-10-11") == report_on("2026-10-11")
     expect run_command("-t table wetter log --as-of 2026-10-11").stdout.contains(" 40.0% ")
+  })
+}
+
+test "a reading with just today's date doesn't bring a spent layer back" with scenarios {
+  rows = """
+    2026-10-01 12:00,top,80,17
+    2026-10-12,top,40,14
+
+    """
+  with_example_table(rows, () => {
+    expect report_on("2026-10-12 18:00") == CommandResult {
+      exit_code: 1,
+      stdout: """
+        Safe storage life as of 2026-10-12 18:00
+
+        Layer  Life used  Days left  Runs out    Temp  Moisture  Last read
+        top       100.0%      spent  2026-10-12    40       14%  2026-10-12
+
+        The bin's safe storage life is SPENT. First to run out: top (2026-10-12).
+
+        """,
+    }
+  })
+}
+
+test "a report on a reading's date shows the share so far, and allows for the rest of the day"
+    with scenarios {
+  rows = """
+    2026-10-01,top,60,16
+    2026-10-11,top,40,15
+
+    """
+  with_example_table(rows, () => {
+    expect report_on("2026-10-11 20:00") == CommandResult {
+      stdout: """
+        Safe storage life as of 2026-10-11 20:00
+
+        Layer  Life used  Days left  Runs out    Temp  Moisture  Last read
+        top        19.7%      352.1  2027-09-29    40       15%  2026-10-11
+
+        The bin has 352.1 days left if the latest conditions hold. First to run out: top (2027-09-29).
+
+        """,
+    }
+  })
+}
+
+test "the run-out date stays where it was once that day is over" with scenarios {
+  rows = """
+    2026-10-01,top,60,16
+    2026-10-11,top,40,15
+
+    """
+  with_example_table(rows, () => {
+    expect report_on("2026-10-21") == CommandResult {
+      stdout: """
+        Safe storage life as of 2026-10-21
+
+        Layer  Life used  Days left  Runs out    Temp  Moisture  Last read
+        top        22.0%      343.0  2027-09-29    40       15%  2026-10-11
+
+        The bin has 343.0 days left if the latest conditions hold. First to run out: top (2027-09-29).
+
+        """,
+    }
+  })
+}
+
+test "waits are measured between the ends of days, and readings are shown by their own dates"
+    with scenarios {
+  rows = """
+    2026-10-01,top,50,15
+    2026-10-15,top,50,15
+    2026-10-31,top,50,15
+
+    """
+  with_example_table(rows, () => {
+    expect report_on("2026-11-16") == CommandResult {
+      stdout: """
+        Safe storage life as of 2026-11-16
+
+        Layer  Life used  Days left  Runs out    Temp  Moisture  Last read
+        top        27.0%      146.0  2027-04-11    50       15%  2026-10-31
+
+        The bin has 146.0 days left if the latest conditions hold. First to run out: top (2027-04-11).
+
+        Warnings
+        - top: gap in the log from 2026-10-15 to 2026-10-31 (16.0 days). The overdue time is charged one step warmer and wetter.
+        - top: NO READING since 2026-10-31 (15.0 days). The overdue time is charged one step warmer and wetter. Check this layer.
+
+        """,
+    }
+  })
+}
+
+test "a date alone makes one reading of its day's rows" with scenarios {
+  rows = """
+    2026-10-01 06:00,top,50,15
+    2026-10-11 08:00,top,60,15
+    2026-10-11,top,40,16
+
+    """
+  with_example_table(rows, () => {
+    expect report_on("2026-10-16") == CommandResult {
+      stdout: """
+        Safe storage life as of 2026-10-16
+
+        Layer  Life used  Days left  Runs out    Temp  Moisture  Last read
+        top        26.8%       40.2  2026-11-25    60       16%  2026-10-11
+
+        The bin has 40.2 days left if the latest conditions hold. First to run out: top (2026-11-25).
+
+        """,
+    }
   })
 }
