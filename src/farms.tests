@@ -1,7 +1,7 @@
 // Makes up farms for the model to judge, and writes their files. They're drawn from a seed, because
 // generated numbers would seldom land on a heading or a gap limit.
 import random { Rng }
-import ./model { Entry, Farm, Grid, day, number, whole_tenths }
+import ./model { Entry, Farm, Grid, day, number, start_of_day, whole_tenths }
 
 fn pick(edit rng: Rng, choices: [Int]) -> Int { rng.choice(choices) else panic("no choices") }
 
@@ -52,6 +52,22 @@ fn wait(edit rng: Rng, limit: Int) -> Int {
   if rng.chance(0.3) { limit + rng.between(-1, 1) } else { rng.between(0, longest) }
 }
 
+// Usually the same minute, but sometimes the last of its day or the first of the next.
+fn or_near_midnight(edit rng: Rng, minute: Int) -> Int {
+  if rng.chance(0.2) { start_of_day(minute) + day - rng.below(2) } else { minute }
+}
+
+// A row that's taken in this minute, and written with its time or with just its date.
+fn entry_at(edit rng: Rng, of: Grid, layer: Str, minute: Int, is_date_alone: Bool) -> Entry {
+  Entry {
+    layer,
+    minute: if is_date_alone { start_of_day(minute) } else { minute },
+    is_date_alone,
+    temperature: near(edit rng, of.temperatures),
+    moisture: near(edit rng, of.moistures),
+  }
+}
+
 pub fn farm(seed: u64) -> Farm {
   var rng = random.new(seed)
   table_of_days = grid(edit rng)
@@ -62,15 +78,13 @@ pub fn farm(seed: u64) -> Farm {
   start = pick(edit rng, [-20 * day, 20_700 * day]) + rng.below(day)
   var entries = List<Entry>()
   for name in ["Top", "floor", "core", "L1", "L10", "L2"].first_items(rng.between(1, 6)) {
+    percent_of_dates = pick(edit rng, [0, 30, 100])
     var minute = start
     for _ in 0..rng.between(1, 12) {
-      minute += wait(edit rng, limit)
-      entries.push(Entry {
-        layer: if rng.chance(0.2) { name.upper_ascii() } else { name },
-        minute,
-        temperature: near(edit rng, table_of_days.temperatures),
-        moisture: near(edit rng, table_of_days.moistures),
-      })
+      minute = or_near_midnight(edit rng, minute + wait(edit rng, limit))
+      spelling: Text = if rng.chance(0.2) { name.upper_ascii() } else { name }
+      is_date_alone = rng.below(100) < percent_of_dates
+      entries.push(entry_at(edit rng, table_of_days, spelling, minute, is_date_alone))
     }
   }
 
@@ -78,6 +92,20 @@ pub fn farm(seed: u64) -> Farm {
   some_reading = pick(edit rng, entries.map(entry => entry.minute))
   now = some_reading + pick(edit rng, [-1, 0, wait(edit rng, limit), wait(edit rng, limit)])
   Farm { grid: table_of_days, entries, now, gap_days }
+}
+
+// The same farm at a later report, with some more rows that were taken from its first report on.
+pub fn carried_on(earlier: Farm, seed: u64) -> Farm {
+  var rng = random.new(~seed)
+  limit = earlier.gap_days * day
+  var entries = earlier.entries
+  for _ in 0..rng.below(6) {
+    layer = earlier.entries[rng.below(earlier.entries.size)].layer
+    minute = earlier.now + pick(edit rng, [0, wait(edit rng, limit)])
+    entries.push(entry_at(edit rng, earlier.grid, layer, minute, rng.chance(0.5)))
+  }
+
+  Farm { ..earlier, entries, now: earlier.now + pick(edit rng, [0, wait(edit rng, limit)]) }
 }
 
 // The table's file, with its rows and its columns in any order.

@@ -241,7 +241,7 @@ type ShortGap = Int where 1 <= it <= 14
 
 // The temperature and the moisture are steps, which fall below, on, between and above the entries.
 type Step = Int where 0 <= it <= 6
-data Visit { is_top: Bool, day: DayNumber, warmth: Step, wetness: Step }
+data Visit { is_top: Bool, day: DayNumber, is_date_alone: Bool, warmth: Step, wetness: Step }
 
 fn midnight(number: DayNumber) -> Int { (20_000 + number) * day }
 
@@ -249,6 +249,7 @@ fn Visit.entry(self) -> Entry {
   Entry {
     layer: if @is_top { "top" } else { "floor" },
     minute: midnight(@day),
+    is_date_alone: @is_date_alone,
     temperature: 300 + 100 * @warmth,
     moisture: 130 + 10 * @wetness,
   }
@@ -288,6 +289,33 @@ test "no new reading lowers the share that was reported, even on the same day" (
     added = Visit { ..next, day: max(next.day, min(then, now)) }
     write_file("log", "{header}{rows_of(visits)}{added.entry().row()}")
     expect top_share_on(max(then, now)) >= before
+  })
+}
+
+// Each layer's share in the report on this farm, by its name, and the exit code.
+fn shares_of(farm: Farm) -> (Map<Text, F64>, Int) {
+  write_file("log", header + farm.entries.map(entry => entry.row()).join(""))
+  result = run_command("-t table log --as-of '{model.moment(farm.now)}' --max-gap {farm.gap_days}")
+  var shares = Map<Text, F64>()
+  for line in result.stdout.lines() {
+    if line.words().list() is [name, used, ..] and used.strip_suffix("%") is some(number) {
+      shares[name] = number.to_float() else panic("that's a percentage")
+    }
+  }
+
+  (shares, result.exit_code)
+}
+
+test "no row that's taken after a report gives life back, with its time or without" (seed: u64)
+    with scenarios {
+  farm = farms.farm(seed)
+  with_log("", () => {
+    write_file("table", farms.table_text(farm.grid, seed))
+    (earlier, earlier_code) = shares_of(farm)
+    (later, later_code) = shares_of(farms.carried_on(farm, seed))
+    expect earlier.is_empty() == (earlier_code == 2)
+    for name, share in earlier { expect later[name] >= share }
+    expect earlier_code != 1 or later_code == 1
   })
 }
 

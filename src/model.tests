@@ -12,19 +12,27 @@ const whole = whole_tenths * day / 10
 
 // The headings rise.
 pub data Grid { temperatures: List<Int>, moistures: List<Int>, days: List<List<Int>> }
-pub data Entry { layer: Text, minute: Int, temperature: Int, moisture: Int }
+
+// With a date alone, `minute` is the first of its day.
+pub data Entry { layer: Text, minute: Int, is_date_alone: Bool, temperature: Int, moisture: Int }
 pub data Farm { grid: Grid, entries: List<Entry>, now: Int, gap_days: Int }
 
 pub fn Entry.row(self) -> Text {
-  "{moment(@minute)},{@layer},{number(@temperature)},{number(@moisture)}\n"
+  written = if @is_date_alone { date(@minute) } else { date_and_time(@minute) }
+  "{written},{@layer},{number(@temperature)},{number(@moisture)}\n"
 }
+
+pub fn start_of_day(minute: Int) -> Int { minute - minute.floor_mod(day) }
 
 fn date(minute: Int) -> Text { "{time.Date.from_day_number(minute.floor_div(day))}" }
 
-pub fn moment(minute: Int) -> Text {
+fn date_and_time(minute: Int) -> Text {
   clock = minute.floor_mod(day)
-  if clock == 0 { return date(minute) }
   "{date(minute)} {(clock / 60).zero_pad(2)}:{(clock % 60).zero_pad(2)}"
+}
+
+pub fn moment(minute: Int) -> Text {
+  if minute == start_of_day(minute) { date(minute) } else { date_and_time(minute) }
 }
 
 fn tenths(count: Int) -> Text { "{count / 10}.{count % 10}" }
