@@ -73,39 +73,60 @@ fn Farm.layers(self) -> List<Layer> {
   })
 }
 
-fn Layer.times(self) -> List<Int> { Set.of(@counted.map(entry => entry.minute)).keys().sorted() }
+// Entries that count as one. They're shown as `shown`, and waits are measured from and to `minute`.
+data Reading { shown: Int, minute: Int, entries: List<Entry> }
+
+// The layer's readings, in order.
+fn Layer.readings(self) -> List<Reading> {
+  dates = @counted.filter(entry => entry.is_date_alone).map(entry => entry.minute)
+  groups = @counted.group_by(entry => {
+    midnight = start_of_day(entry.minute)
+    if dates.has(midnight) { (midnight, midnight + day) } else { (entry.minute, entry.minute) }
+  })
+
+  groups
+    .map((key, entries) => Reading { shown: key.0, minute: key.1, entries })
+    .sorted_by(reading => reading.shown)
+}
 
 data Forecast { name: Text, row: Text, end: Int, is_spent: Bool }
 
 fn Farm.forecast(self, layer: Layer) -> Forecast {
-  times = layer.times()
+  readings = layer.readings()
+  (start, latest) = (readings[0].shown, readings[readings.size - 1])
+  times = readings.map(reading => reading.minute)
   limit = @gap_days * day
 
+  // The charges run on to the latest reading, if that's at the end of the report's day.
+  horizon = max(@now, latest.minute)
+
   // The loss can only change at one of these minutes.
-  changes = (times + times.map(minute => min(minute + limit, @now)) + [@now]).sorted()
-  var used = 0, spent_at: Int? = none
+  changes = (times + times.map(minute => min(minute + limit, horizon)) + [start, @now]).sorted()
+  var used = 0, used_by_now = 0, spent_at: Int? = none
   for i in 1..changes.size {
     minute = changes[i - 1]
-    before = most(times.filter(other => other <= minute))
-    after = times.filter(other => other > minute).min()
-    around = layer.counted.filter(entry => entry.minute == before or after == entry.minute)
-    loss = @grid.loss(around, if minute - before >= limit { 1 } else { 0 })
+    passed = times.count(other => other <= minute)
+    around = readings[max(passed - 1, 0)..min(passed + 1, readings.size)].flat_map(
+      reading => reading.entries
+    )
+    is_overdue = passed > 0 and minute - times[passed - 1] >= limit
+    loss = @grid.loss(around, if is_overdue { 1 } else { 0 })
     total = used + loss * (changes[i] - minute)
     if used < whole <= total { spent_at = minute + (whole - used).ceil_div(loss) }
     used = total
+    if changes[i] <= @now { used_by_now = used }
   }
 
-  latest = layer.counted.filter(entry => entry.minute == most(times))
-  end = spent_at else (@now + (whole - used).ceil_div(@grid.loss(latest, 0)))
-  is_spent = spent_at is not none
-  share = tenths(min((used * 1000 + whole / 2) / whole, 999))
+  end = spent_at else (horizon + (whole - used).ceil_div(@grid.loss(latest.entries, 0)))
+  is_spent = used_by_now >= whole
+  share = tenths(min((used_by_now * 1000 + whole / 2) / whole, 999))
   cells: List<Text> = [
     layer.name,
     if is_spent { "100.0% spent" } else { "{share}% {days(end - @now)}" },
     date(end),
-    number(most(latest.map(entry => entry.temperature))),
-    "{number(most(latest.map(entry => entry.moisture)))}%",
-    moment(most(times)),
+    number(most(latest.entries.map(entry => entry.temperature))),
+    "{number(most(latest.entries.map(entry => entry.moisture)))}%",
+    moment(latest.shown),
   ]
 
   Forecast { name: layer.name, row: cells.join(" "), end, is_spent }
@@ -136,32 +157,34 @@ fn Farm.reading_warnings(self, layer: Layer) -> List<Text> {
 }
 
 fn Farm.gap_warnings(self, layer: Layer) -> List<Text> {
-  times = layer.times()
+  readings = layer.readings()
+  start = readings[0].shown
   limit = @gap_days * day
   var lines = List<Text>()
   bin_start = least(@entries.map(entry => entry.minute))
-  if times[0] - bin_start > limit {
+  if start - bin_start > limit {
     lines.push(
-      "first read on {moment(times[0])}, but the bin's log starts on {moment(bin_start)}. "
+      "first read on {moment(start)}, but the bin's log starts on {moment(bin_start)}. "
         + "If this grain was in the bin sooner, it has used more than is shown."
     )
   }
 
-  for i, from in times {
-    to = times.get(i + 1) else @now
-    if to - from <= limit { continue }
-    around = layer.counted.filter(entry => from <= entry.minute <= to)
-    charge = if @grid.listed_days(around, 1) is none {
+  for i, from in readings {
+    to = readings.get(i + 1) else Reading { shown: @now, minute: @now, entries: [] }
+    wait = to.minute - from.minute
+    if wait <= limit { continue }
+    charge = if @grid.listed_days(from.entries + to.entries, 1) is none {
       "The overdue time is charged at the table's shortest life."
     } else {
       "The overdue time is charged one step warmer and wetter."
     }
 
     lines.push(
-      if i + 1 < times.size {
-        "gap in the log from {moment(from)} to {moment(to)} ({days(to - from)} days). {charge}"
+      if i + 1 < readings.size {
+        "gap in the log from {moment(from.shown)} to {moment(to.shown)} ({days(wait)} days). "
+          + charge
       } else {
-        "NO READING since {moment(from)} ({days(to - from)} days). {charge} Check this layer."
+        "NO READING since {moment(from.shown)} ({days(wait)} days). {charge} Check this layer."
       }
     )
   }
