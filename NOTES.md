@@ -52,7 +52,7 @@
   hide a hot reading.
 - A quoted cell may run over several lines, unless it also has as many commas as a row. Then it's
   refused, since it may be two stray quotes with readings between them.
-- A date with no time is the start of that day, and seconds are dropped.
+- Seconds are dropped.
 - Layer names that differ only in case are one layer, shown as it was first spelled.
 - Layers are listed in the order that the logs first name them.
 - The share is shown to the nearest 0.1%, stops at 100%, and is 100% only for a spent layer. Days

@@ -9,11 +9,11 @@ Build it with `stet release -o out/grainlife`, and then:
     Safe storage life as of 2026-11-01
 
     Layer   Life used  Days left  Runs out    Temp  Moisture  Last read
-    top         45.5%       65.3  2027-01-05    48     15.6%  2026-10-31
-    middle      29.2%      311.3  2027-09-08    40     14.8%  2026-10-31
-    floor       17.5%      989.8  2029-07-17    28       14%  2026-10-31
+    top         46.5%       64.1  2027-01-04    48     15.6%  2026-10-31
+    middle      30.1%      307.4  2027-09-04    40     14.8%  2026-10-31
+    floor       18.5%      977.5  2029-07-05    28       14%  2026-10-31
 
-    The bin has 65.3 days left if the latest conditions hold. First to run out: top (2027-01-05).
+    The bin has 64.1 days left if the latest conditions hold. First to run out: top (2027-01-04).
 
     Warnings
     - floor: 1 reading cooler than the table, on 2026-10-31. Charged as if at the table's edge.
@@ -44,9 +44,6 @@ filled, since its life is counted from its first reading.
     2026-10-01,top,60,16
     2026-10-11 14:30,top,57,15.5
 
-- **Write the time, and enter a reading before you run the next report.** A date alone means the
-  start of that day. A reading for a time that's already been reported on can lower the share, and
-  can even bring a spent layer back.
 - **Spell a layer's name the same way each time.** Only case is ignored, so "top 1" and "top1" are
   two layers, each with part of the loss.
 - **Give each probe its own layer name,** unless they're all logged in the same minute. Otherwise a
@@ -61,11 +58,19 @@ known, the program leans toward more loss.
 |-|-|
 | Between table entries | The next warmer row and wetter column. A finer table gives a closer answer. |
 | Between two readings, or two for the same time | The warmer temperature with the wetter moisture. |
+| A day that has a row with a date alone | The warmest with the wettest of that layer's rows for the day, as one reading at the day's end. |
 | Since the latest reading | That reading. |
 | A gap: the part of a wait that's past `--max-gap` | One more row warmer and column wetter, or the table's shortest life if that's off the table. There's a warning. |
 | Cooler or drier than the table | Its coolest row or driest column, with a warning. |
 | Warmer or wetter than the table | Its shortest life, with a warning, since the real loss may be faster still. |
 | Readings later than the report | Not counted, with a warning. |
+
+A date alone could be any time that day, so it never makes the day cheaper. The row counts from the
+start of its day, and so does the layer's life if that's its first day. A report on that day shows
+it as the latest reading, with the share used so far. The days left allow for the rest of the day
+being charged like the stretch before it, so the run-out date doesn't move overnight. Waits are
+measured from and to the day's end, though the reading is shown by its own date. A row timed 00:00
+on the next day is a separate, later reading. `--as-of` with a date alone is the start of that day.
 
 ## What's proved, and what's tested
 The proofs are for any table and any rows, in any order. They start once the files' text has been

@@ -119,7 +119,9 @@ pub proof fn unmeasured_time_is_pointed_out(
   minute: WallTime,
 ) {
   require book.by_layer.has(key) and book.by_layer[key].has_started(minute) and minute < now
-  require not book.by_layer[key].readings.any(row => minute - policy.gap_limit < row.time <= minute)
+  require not book.by_layer[key].readings.any(
+    row => minute - policy.gap_limit < row.time.start <= minute
+  )
 
   claim if assess(policy, book, now) returns outcome {
     outcome is some(found)

@@ -16,7 +16,7 @@ pub spec fn Outlook.is_as_of(self, now: WallTime) -> Bool {
 }
 
 pub fn outlook(policy: Policy, take layer: Layer, now: WallTime) -> Outlook {
-  require layer.latest().time <= now
+  require layer.latest().time.start <= now
 
   claim result.layer == old layer and result.life == result.layer.life_at(policy, now)
   claim result.minutes_left
@@ -24,8 +24,15 @@ pub fn outlook(policy: Policy, take layer: Layer, now: WallTime) -> Outlook {
   claim result.is_as_of(now)
 
   life = layer.life_at(policy, now)
-  minutes_left = life.minutes_left(policy.storage.safe_days(layer.latest().conditions))
-  runs_out = layer.start() + life.minutes_lasted + minutes_left
+
+  // If the latest reading is at the end of today, the rest of today is charged before it takes
+  // over.
+  latest = layer.latest()
+  ahead = if latest.time.end() > now { layer.life_at(policy, latest.time.end()) } else { life }
+  runs_out = layer.start()
+    + ahead.minutes_lasted
+    + ahead.minutes_left(policy.storage.safe_days(latest.conditions))
+  minutes_left = if life.is_spent() { 0 } else { runs_out - now }
   Outlook { layer, life, minutes_left, runs_out }
 }
 

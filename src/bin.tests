@@ -1,4 +1,4 @@
-import ./samples { day, layer_of, sample_policy }
+import ./samples { dated_layer_of, day, layer_of, sample_policy }
 
 fn outlooks_on(day_number: Int, layers: [Layer]) -> Outlooks {
   layers.map(layer => outlook(sample_policy(), layer, day_number * day))
@@ -8,6 +8,14 @@ test "the forecast goes by the latest reading" {
   cooled = outlooks_on(10, [layer_of("top", [(0, 60, 16), (10, 40, 16)])])[0]
   expect cooled.minutes_left == 150 * day
   expect cooled.runs_out == 160 * day
+}
+
+test "a layer can run out later on the day of a cool reading that has a date alone" {
+  cooled = dated_layer_of("top", [(0, 80, 18), (9, 40, 14)])
+  at_noon = outlook(sample_policy(), cooled, 9 * day + 720)
+  expect not at_noon.life.is_spent()
+  expect at_noon.minutes_left == 720
+  expect at_noon.runs_out == 10 * day
 }
 
 test "the worst layer is the first to run out, even if another has used more" {

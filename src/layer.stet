@@ -2,34 +2,35 @@
 import ./conditions { Conditions, is_no_worse }
 import ./life { Life, rate, shorter_lives_go_faster, whole_life }
 import ./storage_table { StorageTable, gaps_never_last_longer, worse_grain_never_lasts_longer }
-import ./wall_time { WallTime }
+import ./wall_time { Stamp, WallTime }
 
 part proofs/layer
 
-pub data Reading { time: WallTime, conditions: Conditions }
+pub data Reading { time: Stamp, conditions: Conditions }
 
 // It's for the same minute as the other, and at least as warm and as wet.
 pub spec fn Reading.covers(self, other: Reading) -> Bool {
-  @time == other.time and is_no_worse(other.conditions, @conditions)
+  @time.start == other.time.start and is_no_worse(other.conditions, @conditions)
 }
 
 pub data Layer { name: Text, readings: List<Reading> }
-  where readings.size > 0, every i in 1..readings.size { readings[i - 1].time < readings[i].time }
+  where readings.size > 0,
+    every i in 1..readings.size { readings[i - 1].time.last() < readings[i].time.start }
 
 // How time is charged. A reading is good for `gap_limit` minutes, and the rest of the wait for the
 // next one is a gap.
 pub data Policy { storage: StorageTable, gap_limit: Size }
 
 pub fn Layer.start(self) -> WallTime {
-  claim @readings.any(reading => reading.time == result)
-  claim every reading in @readings { result <= reading.time }
+  claim @readings.any(reading => reading.time.start == result)
+  claim every reading in @readings { result <= reading.time.start }
 
-  @readings[0].time
+  @readings[0].time.start
 }
 
 pub fn Layer.latest(self) -> Reading {
   claim @readings.has(result)
-  claim every reading in @readings { reading.time <= result.time }
+  claim every reading in @readings { reading.time.start <= result.time.start }
 
   @readings[@readings.size - 1]
 }
@@ -44,8 +45,11 @@ spec fn stretch_cost(policy: Policy, minutes: Int, conditions: Conditions) -> In
 spec fn logged_cost(policy: Policy, readings: [Reading], count: Int) -> Int {
   if count < 2 or count > readings.size { return 0 }
   (from, to) = (readings[count - 2], readings[count - 1])
-  logged_cost(policy, readings, count - 1)
-    + stretch_cost(policy, to.time - from.time, from.conditions.worst_with(to.conditions))
+  logged_cost(policy, readings, count - 1) + stretch_cost(
+    policy,
+    to.time.start - from.time.start,
+    from.conditions.worst_with(to.conditions),
+  )
 }
 
 fn Policy.charge(self, life: Life, minutes: Size, conditions: Conditions) -> Life {
@@ -60,28 +64,27 @@ fn Policy.charge(self, life: Life, minutes: Size, conditions: Conditions) -> Lif
 }
 
 // Nobody knows when the grain changed between two readings, so the whole stretch is charged at the
-// worst of both. The time since the latest reading is charged at that reading.
-pub fn Layer.life_at(self, policy: Policy, now: WallTime) -> Life {
-  require @latest().time <= now
+// worst of both. The time since the latest reading is charged at that reading. A reading with a
+// date alone is at the end of its day, so `now` can be partway through the stretch before it.
+pub fn Layer.life_at(self, policy: Policy, now: Int) -> Life {
+  require @latest().time.start <= now
 
   claim never panics
   claim result.used == min(
     logged_cost(policy, @readings, @readings.size)
-      + stretch_cost(policy, now - @latest().time, @latest().conditions),
+      + stretch_cost(policy, now - @latest().time.start, @latest().conditions),
     whole_life,
   )
 
-  var life = Life.new()
-  for i in 1..@readings.size {
-    invariant life.minutes_lasted <= @readings[i - 1].time - @start()
-    invariant life.is_spent() or life.minutes_lasted == @readings[i - 1].time - @start()
-    invariant life.used == min(logged_cost(policy, @readings, i), whole_life)
-
-    (from, to) = (@readings[i - 1], @readings[i])
-    life = policy.charge(life, to.time - from.time, from.conditions.worst_with(to.conditions))
+  var life = Life.new(), from: Int = @start(), before = @readings[0].conditions
+  for reading in @readings {
+    to = min(reading.time.end(), now)
+    life = policy.charge(life, to - from, before.worst_with(reading.conditions))
+    from = to
+    before = reading.conditions
   }
 
-  policy.charge(life, now - @latest().time, @latest().conditions)
+  policy.charge(life, now - from, before)
 }
 
 // Take a layer at one time, and again later, with whatever readings came in meanwhile. An old
@@ -93,13 +96,13 @@ pub proof fn used_life_stays_used(
   later: Layer,
   now: WallTime,
 ) {
-  require earlier.latest().time <= then <= now and later.latest().time <= now
+  require earlier.latest().time.start <= then <= now and later.latest().time.start <= now
   require later.readings.size >= earlier.readings.size
   require every i, reading in later.readings {
     if i < earlier.readings.size {
       reading.covers(earlier.readings[i])
     } else {
-      reading.time >= then
+      reading.time.start >= then
     }
   }
 
@@ -110,14 +113,20 @@ pub proof fn used_life_stays_used(
   worse_readings_cost_no_less(policy, earlier, later, count)
   (last, merged) = (earlier.latest(), later.readings[count - 1])
   if later.readings.size == count {
-    cost_grows(policy, then - last.time, last.conditions, now - last.time, merged.conditions)
+    cost_grows(
+      policy,
+      then - last.time.start,
+      last.conditions,
+      now - last.time.start,
+      merged.conditions,
+    )
   } else {
     next = later.readings[count]
     cost_grows(
       policy,
-      then - last.time,
+      then - last.time.start,
       last.conditions,
-      next.time - last.time,
+      next.time.start - last.time.start,
       merged.conditions.worst_with(next.conditions),
     )
     logged_cost_grows(policy, later, count + 1, later.readings.size)

@@ -134,16 +134,18 @@ pub fn Logbook.layers_at(self, now: WallTime) -> List<Layer> {
 }
 
 pub spec fn Entries.has_started(self, now: WallTime) -> Bool {
-  any row in @readings { row.time <= now }
+  any row in @readings { row.time.start <= now }
 }
 
 // The layer has all of these rows up to that time, and nothing else.
 pub spec fn Entries.is_summed_up_by(self, layer: Layer, now: WallTime) -> Bool {
   layer.name == @name
     and every row in @readings {
-      if row.time <= now { is_covered(row, layer.readings) }
+      if row.time.start <= now { is_covered(row, layer.readings) }
     }
-    and every reading in layer.readings { reading.time <= now and comes_from(reading, @readings) }
+    and every reading in layer.readings {
+      reading.time.start <= now and comes_from(reading, @readings)
+    }
 }
 
 pub spec fn is_covered(row: Reading, readings: [Reading]) -> Bool {
@@ -153,8 +155,12 @@ pub spec fn is_covered(row: Reading, readings: [Reading]) -> Bool {
 // The reading's temperature and its moisture were each logged for its minute.
 pub spec fn comes_from(reading: Reading, rows: [Reading]) -> Bool {
   Conditions { temperature, moisture } = reading.conditions
-  rows.any(row => row.time == reading.time and row.conditions.temperature == temperature)
-    and rows.any(row => row.time == reading.time and row.conditions.moisture == moisture)
+  rows.any(
+    row => row.time.start == reading.time.start and row.conditions.temperature == temperature
+  )
+    and rows.any(
+      row => row.time.start == reading.time.start and row.conditions.moisture == moisture
+    )
 }
 
 fn Entries.layer_at(self, now: WallTime) -> Layer? {
@@ -162,24 +168,25 @@ fn Entries.layer_at(self, now: WallTime) -> Layer? {
   claim (result is not none) == @has_started(now)
   claim if result is some(layer) { @is_summed_up_by(layer, now) }
 
-  readings = in_order(@readings.filter(reading => reading.time <= now))
+  readings = in_order(@readings.filter(reading => reading.time.start <= now))
   if readings.is_empty() { none } else { Layer { name: @name, readings } }
 }
 
 // Readings for the same minute, such as those of several sensors, become one with the worst of
-// each.
+// each. So do all of a day's readings, if one of them has a date alone.
 fn in_order(take rows: List<Reading>) -> List<Reading> {
-  claim every i in 1..result.size { result[i - 1].time < result[i].time }
+  claim every i in 1..result.size { result[i - 1].time.start < result[i].time.start }
   claim every row in old rows { is_covered(row, result) }
   claim every reading in result { comes_from(reading, old rows) }
 
-  rows.sort_by(row => row.time)
+  rows.sort_by(row => row.time.start)
   var readings = List<Reading>()
   for at, row in rows {
-    invariant at == 0 or readings[readings.size - 1].time == rows[at - 1].time
+    invariant at == 0 or readings[readings.size - 1].time.start == rows[at - 1].time.start
     invariant every i in 0..at { is_covered(rows[i], readings) }
 
-    if edit readings.last() is some(latest) and latest.time == row.time {
+    if edit readings.last() is some(latest) and row.time.start <= latest.time.last() {
+      if row.time.is_date_alone { latest.time = row.time }
       latest.conditions = latest.conditions.worst_with(row.conditions)
     } else {
       readings.push(row)
@@ -194,7 +201,8 @@ fn in_order(take rows: List<Reading>) -> List<Reading> {
 pub spec fn Entries.follows(self, earlier: Entries, then: WallTime) -> Bool {
   earlier.readings.all(row => @readings.has(row))
     and @readings.all(
-      row => row.time >= then or earlier.readings.any(other => other.time == row.time)
+      row => row.time.start >= then
+        or earlier.readings.any(other => other.time.start == row.time.start)
     )
 }
 

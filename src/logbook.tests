@@ -1,4 +1,5 @@
-import ./samples { day, layer_of }
+import ./samples { dated_layer_of, day, grain }
+import ./wall_time { Stamp }
 
 const header = "time,layer,temperature,moisture\n"
 
@@ -16,24 +17,40 @@ fn refusal(text: Str) -> Text {
 test "rows are put in order, by layer, across files" {
   newer = "{header}1970-01-03,top,50,15\n1970-01-02,floor,-4.5,14\n"
   older = "Moisture,Note,Layer,Time,Temperature\n16.5%,\"filled, at last\", TOP ,1970-01-01,60\n"
-  expect layers_on(9, [newer, older])
-    == [layer_of("top", [(0, 60, 16.5), (2, 50, 15)]), layer_of("floor", [(1, -4.5, 14)])]
+  expect layers_on(9, [newer, older]) == [
+    dated_layer_of("top", [(0, 60, 16.5), (2, 50, 15)]),
+    dated_layer_of("floor", [(1, -4.5, 14)]),
+  ]
 }
 
 test "readings for the same time count as the worst of them, in either order" {
   (warm, wet) = ("{header}1970-01-01,top,70,14\n", "{header}1970-01-01,top,40,18\n")
-  expect layers_on(0, [warm, wet]) == [layer_of("top", [(0, 70, 18)])]
-  expect layers_on(0, [wet, warm, wet]) == [layer_of("top", [(0, 70, 18)])]
+  expect layers_on(0, [warm, wet]) == [dated_layer_of("top", [(0, 70, 18)])]
+  expect layers_on(0, [wet, warm, wet]) == [dated_layer_of("top", [(0, 70, 18)])]
+}
+
+test "a date alone takes in its day from 00:00 to 23:59, and no more" {
+  before = "{header}1970-01-01 00:00,top,70,14\n1970-01-01 23:59,top,40,18\n"
+  (dated, next) = ("{header}1970-01-01,top,50,15\n", "{header}1970-01-02 00:00,top,40,19\n")
+  expect layers_on(1, each([before, dated, next], [next, dated, before]))[0].readings == [
+    Reading { time: Stamp { start: 0, is_date_alone: true }, conditions: grain(70, 18) },
+    Reading { time: Stamp { start: day }, conditions: grain(40, 19) },
+  ]
+}
+
+test "a date alone doesn't take in a row that's later than the report" {
+  expect layers_on(0, ["{header}1970-01-01 00:01,top,80,18\n1970-01-01,top,50,15\n"])
+    == [dated_layer_of("top", [(0, 50, 15)])]
 }
 
 test "readings after the report's time are left out" {
   text = "{header}1970-01-02,top,50,15\n1970-01-02 00:01,top,90,15\n1970-01-03,late,50,15\n"
-  expect layers_on(1, [text]) == [layer_of("top", [(1, 50, 15)])]
+  expect layers_on(1, [text]) == [dated_layer_of("top", [(1, 50, 15)])]
 }
 
 test "a spreadsheet's long fractions are rounded" {
   expect layers_on(0, ["{header}1970-01-01,top,60.00000000000001,15.123456\n"])
-    == [layer_of("top", [(0, 60, 15.1235)])]
+    == [dated_layer_of("top", [(0, 60, 15.1235)])]
 }
 
 test "a log without its four columns is refused" {
@@ -99,13 +116,13 @@ test "whatever is typed in the notes, a log is refused or has a reading for ever
   notes = scribbles.map(scribble => Text(scribble.typed))
   text = log_with_notes(notes, each(0..=4), each("\n", "\r\n"))
   layers = layers_on(9, [text]) catch _ { return }
-  expect layers == [layer_of("top", List.filled_by(4, i => (i, 50, 15)))]
+  expect layers == [dated_layer_of("top", List.filled_by(4, i => (i, 50, 15)))]
 }
 
 test "a spreadsheet's note can have quotes, commas and several lines" {
   note = each("\"\"\"\"", "\"a, b, c, d, e, f\"", "\"fan on,\nroof, hatch, door\n\nshut\"")
   expect layers_on(9, [log_with_notes([note, note], each(0..=4), "\r\n")])
-    == [layer_of("top", [(0, 50, 15), (1, 50, 15)])]
+    == [dated_layer_of("top", [(0, 50, 15), (1, 50, 15)])]
 }
 
 test "a damaged log is read or refused, and never panics" (position: u16, byte: u8?) {

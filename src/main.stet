@@ -50,7 +50,8 @@ fn read_file<T: Owned>(file: cli.File, parse: fn(Str) -> T fails BadInput) -> T 
 // The default is now, and not the latest reading, because grain keeps aging when a log stops.
 fn report_time(as_of: Text?) -> WallTime {
   if as_of is some(text) {
-    return wall_time.parse(text) else fail refusal("--as-of needs {wall_time.expected_form}")
+    stamp = wall_time.parse(text) else fail refusal("--as-of needs {wall_time.expected_form}")
+    return stamp.start
   }
 
   place = zone.local(system.time_zone()) catch e { fail refusal("{e}") }

@@ -76,7 +76,7 @@ test "several logs are read as one, and --max-gap sets the gap limit" with scena
     write_file("older", "{header}2026-10-01,top,40,16\n")
     expect run_command("-t table log older --as-of 2026-10-11").stdout.contains(" 5.0% ")
     expect run_command("-t table log older --as-of 2026-10-11 --max-gap 5").stdout
-      .contains(" 22.5% ")
+      .contains(" 19.0% ")
   })
 }
 
@@ -93,7 +93,7 @@ test "the two ends of the calendar" with scenarios {
   with_log("0000-01-01,old,40,14\n9999-12-31,new,40,14\n", () => {
     result = report_on("9999-12-31 23:59")
     expect result.stdout.contains("after 9999")
-    expect result.stdout.contains("First to run out: old (0000-02-22).")
+    expect result.stdout.contains("First to run out: old (0000-02-23).")
   })
 }
 
@@ -133,9 +133,9 @@ fn warnings_on(as_of: Str) -> List<Text> {
 }
 
 test "a wait is a gap from the first minute past the limit" with scenarios {
-  with_log("2026-10-01,top,40,14\n2026-10-15,top,40,14\n2026-10-29 00:01,top,40,14\n", () => {
-    expect warnings_on("2026-11-12 00:01") == [
-      "- top: gap in the log from 2026-10-15 to 2026-10-29 00:01 (14.0 days). "
+  with_log("2026-10-01,top,40,14\n2026-10-15,top,40,14\n2026-10-30 00:01,top,40,14\n", () => {
+    expect warnings_on("2026-11-13 00:01") == [
+      "- top: gap in the log from 2026-10-15 to 2026-10-30 00:01 (14.0 days). "
         + "The overdue time is charged one step warmer and wetter.",
     ]
   })
@@ -143,8 +143,8 @@ test "a wait is a gap from the first minute past the limit" with scenarios {
 
 test "a log that has stopped is pointed out" with scenarios {
   with_log("2026-10-01,top,40,14\n", () => {
-    expect warnings_on("2026-10-15") == []
-    expect warnings_on("2026-10-21") == [
+    expect warnings_on("2026-10-16") == []
+    expect warnings_on("2026-10-22") == [
       "- top: NO READING since 2026-10-01 (20.0 days). "
         + "The overdue time is charged one step warmer and wetter. Check this layer.",
     ]
@@ -154,8 +154,8 @@ test "a log that has stopped is pointed out" with scenarios {
 // One step warmer would allow 25 days, and leave the layer with life to spare.
 test "a gap that's charged at the shortest life says so" with scenarios {
   with_log("2026-10-01,top,40,17\n2026-10-24,top,40,17\n", () => {
-    expect report_on("2026-10-24").stdout.contains("SPENT")
-    expect warnings_on("2026-10-24") == [
+    expect report_on("2026-10-25").stdout.contains("SPENT")
+    expect warnings_on("2026-10-25") == [
       "- top: gap in the log from 2026-10-01 to 2026-10-24 (23.0 days). "
         + "The overdue time is charged at the table's shortest life.",
     ]

@@ -49,7 +49,7 @@ fn layer_table(outlooks: Outlooks) -> Text {
       end_date(outlook),
       plain(latest.conditions.temperature),
       "{plain(latest.conditions.moisture)}%",
-      wall_time.show(latest.time),
+      wall_time.show(latest.time.start),
     ])
   }
 
@@ -78,12 +78,12 @@ fn describe(concern: Concern) -> Text {
       "{readings_text(seen, "{edge.name} than the table")}. {charge}"
     }
     :gap(gap, charge) =>
-      "gap in the log from {wall_time.show(gap.from)} to {wall_time.show(gap.to)} "
-        + "({days_text(gap.to - gap.from)} days). {charge_text(charge)}"
+      "gap in the log from {wall_time.show(gap.from.start)} to {wall_time.show(gap.to.start)} "
+        + "({days_text(gap.minutes())} days). {charge_text(charge)}"
     :overdue(gap, charge) =>
-      "NO READING since {wall_time.show(gap.from)} ({days_text(gap.to - gap.from)} days). "
+      "NO READING since {wall_time.show(gap.from.start)} ({days_text(gap.minutes())} days). "
         + "{charge_text(charge)} Check this layer."
-    :late_start(gap) => "first read on {wall_time.show(gap.to)}, but the bin's log starts on {wall_time.show(gap.from)}. "
+    :late_start(gap) => "first read on {wall_time.show(gap.to.start)}, but the bin's log starts on {wall_time.show(gap.from.start)}. "
       + "If this grain was in the bin sooner, it has used more than is shown."
     :after_report(seen) => "{readings_text(seen, "later than this report")}. Not counted."
   }

@@ -7,6 +7,21 @@ import ./life { minutes_per_day }
 // Minutes since the start of 1970.
 pub type WallTime = Int where time.min_millis / 60_000 <= it <= time.max_millis / 60_000
 
+// A time as it's written in a log. A date alone could be any time in the day that begins at
+// `start`.
+pub data Stamp { start: WallTime, is_date_alone: Bool = false }
+  where not is_date_alone or start % minutes_per_day == 0
+
+// Waits are measured from and to this. For the calendar's last date, it's past any WallTime.
+pub fn Stamp.end(self) -> Int {
+  if @is_date_alone { @start + minutes_per_day } else { @start }
+}
+
+// The last minute that it could stand for.
+pub fn Stamp.last(self) -> Int {
+  if @is_date_alone { @end() - 1 } else { @start }
+}
+
 fn of(day: time.Date, clock: time.TimeOfDay) -> WallTime {
   day.day_number() * minutes_per_day + clock.hour * 60 + clock.minute
 }
@@ -21,11 +36,14 @@ pub fn on_clock(place: zone.Zone, instant: Moment) -> WallTime {
 
 pub const expected_form = "a time such as 2026-10-31 or 2026-10-31 14:30"
 
-// A date by itself is the start of that day. Seconds are dropped.
-pub fn parse(text: Str) -> WallTime? {
-  if time.Date.parse(text) is some(day) { return day.day_number() * minutes_per_day }
+// Seconds are dropped.
+pub fn parse(text: Str) -> Stamp? {
+  if time.Date.parse(text) is some(day) {
+    return Stamp { start: day.day_number() * minutes_per_day, is_date_alone: true }
+  }
+
   (day, clock) = text.cut(if text.has('T') { 'T' } else { ' ' })
-  of(try time.Date.parse(day), try time.TimeOfDay.parse(try clock))
+  Stamp { start: of(try time.Date.parse(day), try time.TimeOfDay.parse(try clock)) }
 }
 
 pub fn date(moment: WallTime) -> time.Date {

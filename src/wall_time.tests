@@ -1,7 +1,9 @@
 test "a time is a date, with or without a time of day" {
-  expect parse("1970-01-02") == 1440
-  expect parse(each("1970-01-02 01:30", "1970-01-02T01:30", "1970-01-02 01:30:59")) == 1530
-  expect parse("1969-12-31 23:59") == -1
+  expect parse("1970-01-02") == Stamp { start: 1440, is_date_alone: true }
+  expect parse("1970-01-02 00:00") == Stamp { start: 1440 }
+  expect parse(each("1970-01-02 01:30", "1970-01-02T01:30", "1970-01-02 01:30:59"))
+    == Stamp { start: 1530 }
+  expect parse("1969-12-31 23:59") == Stamp { start: -1 }
 }
 
 test "anything else is refused, including a time zone" {
@@ -9,7 +11,9 @@ test "anything else is refused, including a time zone" {
     is none
 }
 
-test "a time reads back as it's shown" (moment: WallTime) { expect parse(show(moment)) == moment }
+test "a time reads back as it's shown" (moment: WallTime) {
+  expect parse(show(moment))?.start == moment
+}
 
 test "the clock stands still for the hour that's repeated in the fall" {
   chicago = zone.parse_posix("CST6CDT,M3.2.0,M11.1.0") else panic("that's a zone")

@@ -3,7 +3,7 @@ import ./conditions { Conditions }
 import ./layer { Layer, Policy, Reading }
 import ./logbook { Entries, Logbook }
 import ./storage_table { GapCharge, StorageTable }
-import ./wall_time { WallTime }
+import ./wall_time { Stamp, WallTime }
 
 pub data Warning { layer: Text, concern: Concern }
 
@@ -21,7 +21,9 @@ pub table Edge | is_above: Bool {
   drier        | false
 }
 
-pub data Gap { from: WallTime, to: WallTime } where from < to
+pub data Gap { from: Stamp, to: Stamp } where from.end() < to.end()
+
+pub fn Gap.minutes(self) -> Size { @to.end() - @from.end() }
 
 // Like readings share one warning, since a logger can write thousands in a cold month.
 pub data Sighting { count: Size, first: WallTime, last: WallTime }
@@ -44,12 +46,12 @@ pub spec fn points_out_rows(
   now: WallTime,
 ) -> Bool {
   every row in entries.readings {
-    if row.time > now {
-      any warning in found { warning.says_uncounted(entries.name, row.time) }
+    if row.time.start > now {
+      any warning in found { warning.says_uncounted(entries.name, row.time.start) }
     } else {
       every edge: Edge {
         if lies_beyond(storage, edge, row.conditions) {
-          any warning in found { warning.says_beyond(entries.name, edge, row.time) }
+          any warning in found { warning.says_beyond(entries.name, edge, row.time.start) }
         }
       }
     }
@@ -83,13 +85,13 @@ fn about_rows(entries: Entries, storage: StorageTable, now: WallTime) -> List<Wa
   for edge in Edge.all {
     if sight(
       entries.readings,
-      reading => reading.time <= now and is_beyond(storage, edge, reading.conditions),
+      reading => reading.time.start <= now and is_beyond(storage, edge, reading.conditions),
     ) is some(seen) {
       found.push(Warning { layer: entries.name, concern: :beyond_table(edge, seen) })
     }
   }
 
-  if sight(entries.readings, reading => reading.time > now) is some(seen) {
+  if sight(entries.readings, reading => reading.time.start > now) is some(seen) {
     found.push(Warning { layer: entries.name, concern: :after_report(seen) })
   }
 
@@ -111,11 +113,11 @@ fn sight(readings: [Reading], matches: fn(Reading) -> Bool) -> Sighting? {
   claim (result is not none) == readings.any(matches)
   claim if result is some(seen) {
     seen.count == readings.count(matches) and every reading in readings {
-      if matches(reading) { seen.first <= reading.time <= seen.last }
+      if matches(reading) { seen.first <= reading.time.start <= seen.last }
     }
   }
 
-  times = readings.filter(matches).map(reading => reading.time)
+  times = readings.filter(matches).map(reading => reading.time.start)
   Sighting { count: times.size, first: try times.min(), last: try times.max() }
 }
 
@@ -141,9 +143,12 @@ pub fn about_gaps(layers: [Layer], policy: Policy, now: WallTime) -> List<Warnin
 // It names the charge for the same conditions that `Layer.life_at` charges that wait at.
 pub spec fn points_out_gaps(found: [Warning], layer: Layer, policy: Policy, now: WallTime) -> Bool {
   last = layer.readings[layer.readings.size - 1]
-  (now - last.time <= policy.gap_limit or found.has(Warning {
+  (now - last.time.end() <= policy.gap_limit or found.has(Warning {
     layer: layer.name,
-    concern: :overdue(Gap { from: last.time, to: now }, policy.storage.gap_charge(last.conditions)),
+    concern: :overdue(
+      Gap { from: last.time, to: Stamp { start: now } },
+      policy.storage.gap_charge(last.conditions),
+    ),
   })) and points_out_past_gaps(found, layer, policy)
 }
 
@@ -151,7 +156,7 @@ spec fn points_out_past_gaps(found: [Warning], layer: Layer, policy: Policy) -> 
   every i in 1..layer.readings.size {
     (from, to) = (layer.readings[i - 1], layer.readings[i])
     charge = policy.storage.gap_charge(from.conditions.worst_with(to.conditions))
-    if to.time - from.time > policy.gap_limit {
+    if to.time.end() - from.time.end() > policy.gap_limit {
       found.has(Warning {
         layer: layer.name,
         concern: :gap(Gap { from: from.time, to: to.time }, charge),
@@ -161,7 +166,9 @@ spec fn points_out_past_gaps(found: [Warning], layer: Layer, policy: Policy) -> 
 }
 
 pub spec fn Warning.says_unmeasured(self, name: Text, minute: WallTime) -> Bool {
-  @layer == name and @concern is :gap(gap, _) | :overdue(gap, _) and gap.from <= minute < gap.to
+  @layer == name
+    and @concern is :gap(gap, _) | :overdue(gap, _)
+    and gap.from.end() <= minute < gap.to.end()
 }
 
 pub proof fn gaps_span_unmeasured_time(
@@ -172,14 +179,16 @@ pub proof fn gaps_span_unmeasured_time(
   minute: WallTime,
 ) {
   require points_out_gaps(found, layer, policy, now)
-  require layer.readings.any(reading => reading.time <= minute) and minute < now
-  require not layer.readings.any(reading => minute - policy.gap_limit < reading.time <= minute)
+  require layer.readings.any(reading => reading.time.start <= minute) and minute < now
+  require not layer.readings.any(
+    reading => minute - policy.gap_limit < reading.time.start <= minute
+  )
 
   claim any warning in found { warning.says_unmeasured(layer.name, minute) }
 
-  if layer.readings.find_last_where(reading => reading.time <= minute) is some(at) {
-    prove minute - layer.readings[at].time >= policy.gap_limit
-    if at + 1 < layer.readings.size { prove layer.readings[at + 1].time > minute }
+  if layer.readings.find_last_where(reading => reading.time.start <= minute) is some(at) {
+    prove minute - layer.readings[at].time.start >= policy.gap_limit
+    if at + 1 < layer.readings.size { prove layer.readings[at + 1].time.start > minute }
   }
 }
 
@@ -189,13 +198,14 @@ fn about_layer(layer: Layer, bin_start: WallTime, policy: Policy, now: WallTime)
     == result.any(warning => warning.layer == layer.name and warning.concern is :late_start(_))
 
   var found = List<Warning>()
-  if gap_between(bin_start, layer.start(), policy.gap_limit) is some(gap) {
+  if gap_between(Stamp { start: bin_start }, Stamp { start: layer.start() }, policy.gap_limit)
+      is some(gap) {
     found.push(Warning { layer: layer.name, concern: :late_start(gap) })
   }
 
   found.append(about_past_gaps(layer, policy))
 
-  if gap_between(layer.latest().time, now, policy.gap_limit) is some(gap) {
+  if gap_between(layer.latest().time, Stamp { start: now }, policy.gap_limit) is some(gap) {
     charge = policy.storage.gap_charge(layer.latest().conditions)
     found.push(Warning { layer: layer.name, concern: :overdue(gap, charge) })
   }
@@ -207,7 +217,7 @@ fn about_past_gaps(layer: Layer, policy: Policy) -> List<Warning> {
   // Every wait between readings that's over the limit is found, and no shorter one.
   claim points_out_past_gaps(result, layer, policy)
   claim every warning in result {
-    warning.concern is :gap(gap, _) and gap.to - gap.from > policy.gap_limit
+    warning.concern is :gap(gap, _) and gap.to.end() - gap.from.end() > policy.gap_limit
   }
 
   var found = List<Warning>()
@@ -222,6 +232,6 @@ fn about_past_gaps(layer: Layer, policy: Policy) -> List<Warning> {
   found
 }
 
-fn gap_between(from: WallTime, to: WallTime, gap_limit: Size) -> Gap? {
-  if to - from > gap_limit { Gap { from, to } } else { none }
+fn gap_between(from: Stamp, to: Stamp, gap_limit: Size) -> Gap? {
+  if to.end() - from.end() > gap_limit { Gap { from, to } } else { none }
 }

@@ -35,7 +35,7 @@ proof fn worse_readings_cost_no_less(policy: Policy, mild: Layer, harsh: Layer, 
 
   if count > 1 {
     worse_readings_cost_no_less(policy, mild, harsh, count - 1)
-    minutes = mild.readings[count - 1].time - mild.readings[count - 2].time
+    minutes = mild.readings[count - 1].time.start - mild.readings[count - 2].time.start
     cost_grows(
       policy,
       minutes,

@@ -3,7 +3,7 @@ part of logbook
 
 proof fn times_rise(layer: Layer) {
   claim every j in 0..layer.readings.size {
-    every i in 0..j { layer.readings[i].time < layer.readings[j].time }
+    every i in 0..j { layer.readings[i].time.start < layer.readings[j].time.start }
   }
 }
 
@@ -35,16 +35,18 @@ proof fn no_reading_is_filled_in(
   require old_rows.is_summed_up_by(earlier, then) and new_rows.is_summed_up_by(later, now)
 
   claim every reading in later.readings {
-    reading.time >= then or earlier.readings.any(other => other.time == reading.time)
+    reading.time.start >= then
+      or earlier.readings.any(other => other.time.start == reading.time.start)
   }
 }
 
 // Both layers are in order, so readings for the same minute are at the same position.
 proof fn readings_line_up(earlier: Layer, later: Layer, then: WallTime, count: Int) {
-  require 0 <= count <= earlier.readings.size and earlier.latest().time <= then
+  require 0 <= count <= earlier.readings.size and earlier.latest().time.start <= then
   require every reading in earlier.readings { is_covered(reading, later.readings) }
   require every reading in later.readings {
-    reading.time >= then or earlier.readings.any(other => other.time == reading.time)
+    reading.time.start >= then
+      or earlier.readings.any(other => other.time.start == reading.time.start)
   }
 
   claim count <= later.readings.size
