@@ -17,7 +17,10 @@ fn possible_days() -> List<Int> {
 
 fn headings(edit rng: Rng, first: Int, widest_step: Int) -> List<Int> {
   var values: List<Int> = [first]
-  for i in 0..rng.below(5) { values.push(values[i] + rng.between(1, widest_step)) }
+  for i in 0..max(rng.below(5), rng.below(5)) {
+    values.push(values[i] + rng.between(1, widest_step))
+  }
+
   values
 }
 
@@ -26,7 +29,7 @@ fn grid(edit rng: Rng) -> Grid {
   temperatures = headings(edit rng, rng.between(-100, 400), 150)
   moistures = headings(edit rng, rng.between(80, 160), 30)
   possible = possible_days()
-  top = pick(edit rng, [possible.size - 1, rng.below(possible.size), rng.between(70, 110)])
+  top = pick(edit rng, [possible.size - 1, rng.below(possible.size), rng.between(50, 110)])
   var ranks = List<List<Int>>()
   for row in 0..temperatures.size {
     ranks.push([])
@@ -85,6 +88,12 @@ pub fn farm(seed: u64) -> Farm {
       spelling: Text = if rng.chance(0.2) { name.upper_ascii() } else { name }
       is_date_alone = rng.below(100) < percent_of_dates
       entries.push(entry_at(edit rng, table_of_days, spelling, minute, is_date_alone))
+
+      // More probes may follow, within the hour or just after it.
+      while percent_of_dates < 100 and rng.chance(0.3) {
+        minute += pick(edit rng, [rng.below(60), rng.between(59, 61)])
+        entries.push(entry_at(edit rng, table_of_days, spelling, minute, false))
+      }
     }
   }
 

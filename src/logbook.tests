@@ -1,3 +1,4 @@
+import ./conditions { Percent, Temperature }
 import ./samples { dated_layer_of, day, grain }
 import ./wall_time { Stamp }
 
@@ -41,6 +42,27 @@ test "a date alone takes in its day from 00:00 to 23:59, and no more" {
 test "a date alone doesn't take in a row that's later than the report" {
   expect layers_on(0, ["{header}1970-01-01 00:01,top,80,18\n1970-01-01,top,50,15\n"])
     == [dated_layer_of("top", [(0, 50, 15)])]
+}
+
+// The minutes are in the two hours either side of a midnight.
+type Minute = Int where 1320 <= it <= 1560
+data Probe { minute: Minute, temperature: u8, moisture: Dampness }
+type Dampness = Int where 10 <= it <= 20
+
+test "no probe hides one that was timed under an hour earlier" (probes: List<Probe>, last: Probe) {
+  rows = (probes + [last]).map(probe => {
+    clock = "{(probe.minute % day / 60).zero_pad(2)}:{(probe.minute % 60).zero_pad(2)}"
+    "{wall_time.date(probe.minute)} {clock},top,{probe.temperature},{probe.moisture}\n"
+  })
+
+  dated = each("", "1970-01-01,top,0,10\n", "1970-01-02,top,0,10\n")
+  readings = layers_on(2, [header + rows.join("") + dated])[0].readings
+  counted_as = readings.last_where(reading => reading.time.start <= last.minute)
+    else panic("the last probe has a reading")
+  for probe in probes.filter(probe => last.minute - 60 < probe.minute <= last.minute) {
+    expect counted_as.conditions.temperature >= Temperature(Int(probe.temperature))
+    expect counted_as.conditions.moisture >= Percent(probe.moisture)
+  }
 }
 
 test "readings after the report's time are left out" {

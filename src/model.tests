@@ -76,6 +76,12 @@ fn Farm.layers(self) -> List<Layer> {
 // Entries that count as one. They're shown as `shown`, and waits are measured from and to `minute`.
 data Reading { shown: Int, minute: Int, entries: List<Entry> }
 
+// An entry with a time also stands for the timed entries in the hour before it.
+fn Layer.stood_for_by(self, entry: Entry) -> List<Entry> {
+  if entry.is_date_alone { return [entry] }
+  @counted.filter(other => not other.is_date_alone and 0 <= entry.minute - other.minute < 60)
+}
+
 // The layer's readings, in order.
 fn Layer.readings(self) -> List<Reading> {
   dates = @counted.filter(entry => entry.is_date_alone).map(entry => entry.minute)
@@ -85,7 +91,11 @@ fn Layer.readings(self) -> List<Reading> {
   })
 
   groups
-    .map((key, entries) => Reading { shown: key.0, minute: key.1, entries })
+    .map((key, entries) => Reading {
+      shown: key.0,
+      minute: key.1,
+      entries: entries.flat_map(entry => @stood_for_by(entry)),
+    })
     .sorted_by(reading => reading.shown)
 }
 
