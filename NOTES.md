@@ -18,9 +18,6 @@
   there. One that starts sooner isn't, so a misspelled name quietly starts a fresh layer, and a
   spent bin can show days left. Every late start could get a warning, or the layers could be listed
   beforehand.
-- **Can a layer have several probes?** Only readings for the same minute are merged. If probes are
-  read at 08:00, 08:01 and 08:02 each day and the middle one is hot, it's charged for two minutes a
-  day, with no warning. Readings within an hour, say, could be merged instead.
 - **Is a reading far below the table real?** A failed probe's -999 or 0 counts as a measurement, at
   the table's coolest row or driest column, with a warning. It could count as a gap instead, but
   someone has to say where real cold ends.
@@ -42,6 +39,7 @@
 4. Gaps in the log and readings beyond the table are pointed out, and are never free.
 5. The days left are what the unused share lasts if the latest conditions hold, and no more.
 6. A bin is judged by its worst layer.
+7. A cooler or drier probe never hides one timed under an hour earlier.
 
 ## Other rules
 - A table entry is from 0.1 to 100,000 days, with at most one decimal place.
@@ -52,7 +50,7 @@
   hide a hot reading.
 - A quoted cell may run over several lines, unless it also has as many commas as a row. Then it's
   refused, since it may be two stray quotes with readings between them.
-- Seconds are dropped.
+- Seconds are dropped, so rows at 08:00:50 and 09:00:10 are an hour apart.
 - Layer names that differ only in case are one layer, shown as it was first spelled.
 - Layers are listed in the order that the logs first name them.
 - The share is shown to the nearest 0.1%, stops at 100%, and is 100% only for a spent layer. Days

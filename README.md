@@ -46,8 +46,8 @@ filled, since its life is counted from its first reading.
 
 - **Spell a layer's name the same way each time.** Only case is ignored, so "top 1" and "top1" are
   two layers, each with part of the loss.
-- **Give each probe its own layer name,** unless they're all logged in the same minute. Otherwise a
-  cool probe that's read a minute later hides a hot one.
+- **Give probes their own layer names if they're read an hour or more apart.** Otherwise the later
+  one is taken for the same grain, and a cool probe hides a hot one.
 - **Leave out a failed probe's rows,** so that they count as a gap. A -999 is taken for cold grain.
 
 ## How time is charged
@@ -58,6 +58,7 @@ known, the program leans toward more loss.
 |-|-|
 | Between table entries | The next warmer row and wetter column. A finer table gives a closer answer. |
 | Between two readings, or two for the same time | The warmer temperature with the wetter moisture. |
+| A row with a time | The warmest and wettest of itself and the layer's timed rows, as written, less than an hour before it. The report shows those figures too. |
 | A day that has a row with a date alone | The warmest with the wettest of that layer's rows for the day, as one reading at the day's end. |
 | Since the latest reading | That reading. |
 | A gap: the part of a wait that's past `--max-gap` | One more row warmer and column wetter, or the table's shortest life if that's off the table. There's a warning. |

@@ -168,8 +168,22 @@ fn Entries.layer_at(self, now: WallTime) -> Layer? {
   claim (result is not none) == @has_started(now)
   claim if result is some(layer) { @is_summed_up_by(layer, now) }
 
-  readings = in_order(@readings.filter(reading => reading.time.start <= now))
+  timed = in_order(@readings.filter(row => row.time.start <= now and not row.time.is_date_alone))
+  dated = @readings.filter(row => row.time.start <= now and row.time.is_date_alone)
+  readings = in_order(List.filled_by(timed.size, at => with_hour_before(timed, at)) + dated)
   if readings.is_empty() { none } else { Layer { name: @name, readings } }
+}
+
+// A layer's probes are read one after another, so a timed reading counts as the worst of itself and
+// those less than an hour before it. There's one for each minute at most, so the search is short.
+fn with_hour_before(timed: [Reading], at: Size) -> Reading {
+  var reading = timed[at], first = at
+  while first > 0 and reading.time.start - timed[first - 1].time.start < 60 {
+    first -= 1
+    reading.conditions = reading.conditions.worst_with(timed[first].conditions)
+  }
+
+  reading
 }
 
 // Readings for the same minute, such as those of several sensors, become one with the worst of

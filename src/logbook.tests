@@ -44,6 +44,12 @@ test "a date alone doesn't take in a row that's later than the report" {
     == [dated_layer_of("top", [(0, 50, 15)])]
 }
 
+test "a hot probe isn't handed on from row to row past its hour" {
+  rows = "1970-01-01 08:00,top,80,14\n1970-01-01 08:59,top,40,17\n1970-01-01 09:00,top,50,15\n"
+  expect layers_on(1, [header + rows])[0].readings.map(reading => reading.conditions)
+    == [grain(80, 14), grain(80, 17), grain(50, 17)]
+}
+
 // The minutes are in the two hours either side of a midnight.
 type Minute = Int where 1320 <= it <= 1560
 data Probe { minute: Minute, temperature: u8, moisture: Dampness }

@@ -469,6 +469,16 @@ test "a cool probe doesn't hide a hot one that was read a minute before, but an 
   })
 }
 
+test "a probe that's beyond the table is warned of once, however many rows count it"
+    with scenarios {
+  with_log("2026-10-01 08:00,top,90,14\n2026-10-01 08:30,top,30,14\n", () => {
+    expect warnings_on("2026-10-02").map(line => Text(line.cut('.').0)) == [
+      "- top: 1 reading warmer than the table, on 2026-10-01 08:00",
+      "- top: 1 reading cooler than the table, on 2026-10-01 08:30",
+    ]
+  })
+}
+
 test "a layer whose middle probe is hot each morning is spent after eleven days" with scenarios {
   mornings = List.filled_by(12, i => "2026-10-{(i + 1).zero_pad(2)} 08")
   rows = mornings.map(hour => "{hour}:00,top,40,14\n{hour}:01,top,80,17\n{hour}:02,top,40,14\n")
