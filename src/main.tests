@@ -486,3 +486,13 @@ test "a layer whose middle probe is hot each morning is spent after eleven days"
     expect report_on("2026-10-12 08:02").stdout.contains("SPENT")
   })
 }
+
+test "a failed probe's -999 is refused, and not taken for cold grain" with scenarios {
+  with_example_table(
+    "2026-10-01,top,80,17\n2026-10-02,top,-999,17\n2026-10-12,top,-999,17\n",
+    () => {
+      expect report_on("2026-10-20")
+        == refused("log:3: expected a temperature of -80 or more, but found \"-999\"")
+    },
+  )
+}
