@@ -14,6 +14,11 @@ pub type Logbook { pub readonly by_layer: Map<Text, Entries> }
   // A layer is filed under its own name, so no two layers have the same one.
   claim every key, entries in @by_layer { key == unicode.name_key(entries.name) }
 
+  // No row is colder than grain can be, so a failed probe's code is never charged as a reading.
+  claim every _, entries in @by_layer {
+    entries.readings.all(row => row.conditions.temperature >= -80)
+  }
+
 pub fn Logbook.new() -> Logbook { Logbook { by_layer: Map() } }
 
 data Columns { time: Size, layer: Size, temperature: Size, moisture: Size }
