@@ -18,9 +18,6 @@
   there. One that starts sooner isn't, so a misspelled name quietly starts a fresh layer, and a
   spent bin can show days left. Every late start could get a warning, or the layers could be listed
   beforehand.
-- **Is a reading far below the table real?** A failed probe's -999 or 0 counts as a measurement, at
-  the table's coolest row or driest column, with a warning. It could count as a gap instead, but
-  someone has to say where real cold ends.
 - **Should a log that may be cut short be refused?** A last line with no line end is accepted, as
   editors often write one, though its 16 may have been 16.8. So is a log with only a header, and a
   layer that was only in that log drops out of the report. Neither gets a warning.

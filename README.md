@@ -48,7 +48,8 @@ filled, since its life is counted from its first reading.
   two layers, each with part of the loss.
 - **Give probes their own layer names if they're read an hour or more apart.** Otherwise the later
   one is taken for the same grain, and a cool probe hides a hot one.
-- **Leave out a failed probe's rows,** so that they count as a gap. A -999 is taken for cold grain.
+- **Leave out a failed probe's rows,** so that they count as a gap. A log with a temperature below
+  -80, in either unit, is refused. A probe that fails to a likelier number, such as 0, is believed.
 
 ## How time is charged
 Ten days in conditions that allow forty use a quarter of a layer's life. Where something isn't

@@ -1,7 +1,7 @@
 // Gathers the readings of one bin from CSV logs, whose rows may be in any order.
 import unicode
-import ./cells { Row, read_rows }
-import ./conditions { Conditions }
+import ./cells { Row, plain, read_rows }
+import ./conditions { Conditions, Temperature }
 import ./layer { Layer, Policy, Reading, used_life_stays_used }
 import ./wall_time { WallTime }
 
@@ -22,6 +22,9 @@ pub type Logbook { pub readonly by_layer: Map<Text, Entries> }
 pub fn Logbook.new() -> Logbook { Logbook { by_layer: Map() } }
 
 data Columns { time: Size, layer: Size, temperature: Size, moisture: Size }
+
+// In either unit. A failed probe writes a code that's below this, such as -999.
+const coldest: Temperature = -80
 
 // One row of a log.
 data Entry { layer: Text, reading: Reading }
@@ -57,6 +60,8 @@ fn Logbook.add_rows(edit self, rows: [Row], columns: Columns) {
 }
 
 fn Logbook.add(edit self, entry: Entry) {
+  proved require entry.reading.conditions.temperature >= coldest
+
   claim @rows_of(unicode.name_key(entry.layer))
     == (old self).rows_of(unicode.name_key(entry.layer)) + [entry.reading]
   claim every key: Text {
@@ -91,6 +96,11 @@ fn read_entry(row: Row, columns: Columns) -> Entry {
   conditions = Conditions {
     temperature: row.temperature(columns.temperature),
     moisture: row.moisture(columns.moisture),
+  }
+
+  if conditions.temperature < coldest {
+    found = row.cells[columns.temperature]
+    fail row.error("expected a temperature of {plain(coldest)} or more, but found \"{found}\"")
   }
 
   Entry { layer, reading: Reading { time, conditions } }

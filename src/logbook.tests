@@ -1,4 +1,4 @@
-import ./conditions { Percent, Temperature }
+import ./conditions { Percent }
 import ./samples { dated_layer_of, day, grain }
 import ./wall_time { Stamp }
 
@@ -94,6 +94,13 @@ test "a row that can't be read is refused, and not skipped" {
   expect refusal("{header}2026-10-31,top,50,-1\n")
     == "2: expected a moisture from 0 to 100, but found \"-1\""
   expect refusal("{header}2026-10-31,top,50,15,5\n") == "2: expected 4 cells, but found 5"
+}
+
+test "a temperature of -80 is accepted, and one below it is refused even if it's too late to count" {
+  expect refusal("{header}1970-01-01,top,-80,15\n") == "accepted"
+  cold = each("-80.0001", "-127", "-9999.0")
+  expect refusal("{header}{each("1970-01-01", "2026-10-31")},top,{cold},15\n")
+    == "2: expected a temperature of -80 or more, but found \"{cold}\""
 }
 
 // As when a farmer writes the date once, for all of a day's rows.
