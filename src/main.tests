@@ -496,3 +496,11 @@ test "a failed probe's -999 is refused, and not taken for cold grain" with scena
     },
   )
 }
+
+test "a log with only its header is refused, even beside a good one" with scenarios {
+  with_example_table("2026-10-01,top,40,14\n", () => {
+    write_file("floor.csv", each(header, header.trim(), "{header}\n,,,\n"))
+    expect run_command("--table table log floor.csv --as-of 2026-10-03")
+      == refused("floor.csv:1: the log has no rows below its header")
+  })
+}
