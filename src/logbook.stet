@@ -39,6 +39,13 @@ pub fn Logbook.add_file(edit self, text: Str) {
     }
   }
 
+  // A log that's accepted has a say in the report: some row of it is in the book.
+  claim if succeeds {
+    any Logbook.add_rows(_, rows, columns) returned _ {
+      any row in rows { read_entry(row, columns) returns entry and @has(entry) }
+    }
+  }
+
   (header, rows) = read_rows(text)
   @add_rows(rows, find_columns(header))
 }
