@@ -18,9 +18,6 @@
   there. One that starts sooner isn't, so a misspelled name quietly starts a fresh layer, and a
   spent bin can show days left. Every late start could get a warning, or the layers could be listed
   beforehand.
-- **Should a log that may be cut short be refused?** A last line with no line end is accepted, as
-  editors often write one, though its 16 may have been 16.8. So is a log with only a header, and a
-  layer that was only in that log drops out of the report. Neither gets a warning.
 - **Which layer is the worst?** The one that runs out first, even if another has used more so far.
 - **How fast does grain spoil above the table?** Nothing says, so it's charged at the table's
   shortest life, with a warning that the real loss may be faster. That's so even for cold grain

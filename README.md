@@ -38,7 +38,8 @@ table for your own crop.
 
 **A log** has these four columns, in any order, and any others are ignored. Its rows can be in any
 order too. Times are on the local clock, with no zone. Give each layer a reading on the day it's
-filled, since its life is counted from its first reading.
+filled, since its life is counted from its first reading. A log with no rows below its header is
+refused, since its export may have failed.
 
     time,layer,temperature,moisture
     2026-10-01,top,60,16

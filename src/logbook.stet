@@ -47,7 +47,9 @@ pub fn Logbook.add_file(edit self, text: Str) {
   }
 
   (header, rows) = read_rows(text)
-  @add_rows(rows, find_columns(header))
+  columns = find_columns(header)
+  if rows.is_empty() { fail header.error("the log has no rows below its header") }
+  @add_rows(rows, columns)
 }
 
 fn Logbook.add_rows(edit self, rows: [Row], columns: Columns) {

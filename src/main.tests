@@ -206,10 +206,11 @@ test "any farm's report matches the model, however its logs are split" (seed: u6
   farm = farms.farm(seed)
   rows = farm.entries.map(entry => entry.row())
   at = Int(split) % (rows.size + 1)
+  logs = if at == 0 { "more" } else if at == rows.size { "log" } else { "log more" }
   with_log(rows[..at].join(""), () => {
     write_file("table", farms.table_text(farm.grid, seed))
     write_file("more", header + rows[at..].join(""))
-    expect_the_models_report(farm, "-t table log more")
+    expect_the_models_report(farm, "-t table {logs}")
   })
 }
 
@@ -269,7 +270,13 @@ test "a crowded month's report matches the model" (
   }
 
   farm = Farm { grid, entries: visits.map(visit => visit.entry()), now: midnight(today), gap_days }
-  with_log(rows_of(visits), () => expect_the_models_report(farm, "-t table log"))
+  with_log(rows_of(visits), () => {
+    if visits.is_empty() {
+      expect report_on("2026-10-01") == refused("log:1: the log has no rows below its header")
+    } else {
+      expect_the_models_report(farm, "-t table log")
+    }
+  })
 }
 
 fn top_share_on(number: DayNumber) -> F64 {
