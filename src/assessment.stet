@@ -46,12 +46,16 @@ pub fn assess(policy: Policy, book: Logbook, now: WallTime) -> Assessment? {
   }
 
   layers = book.layers_at(now)
-  Assessment {
-    now,
-    outlooks: try Outlooks.of(layers.map(layer => bin.outlook(policy, layer, now))),
-    warnings: warnings.about_readings(book, policy.storage, now)
-      + warnings.about_gaps(layers, policy, now),
+  outlooks = try Outlooks.of(layers.map(layer => bin.outlook(policy, layer, now)))
+  about_readings = warnings.about_readings(book, policy.storage, now)
+  about_gaps = warnings.about_gaps(layers, policy, now)
+  prove every one in outlooks {
+    points_out_gaps(about_readings + about_gaps, one.layer, policy, now)
+  } by {
+    warnings.other_warnings_hide_no_gap(about_readings, about_gaps, one.layer, policy, now)
   }
+
+  Assessment { now, outlooks, warnings: about_readings + about_gaps }
 }
 
 // The layer that the bin is judged by.
@@ -120,7 +124,7 @@ pub proof fn unmeasured_time_is_pointed_out(
 ) {
   require book.by_layer.has(key) and book.by_layer[key].has_started(minute) and minute < now
   require not book.by_layer[key].readings.any(
-    row => minute - policy.gap_limit < row.time.start <= minute
+    row => row.time.is_recent_at(minute, policy.gap_limit)
   )
 
   claim if assess(policy, book, now) returns outcome {

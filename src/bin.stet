@@ -1,6 +1,6 @@
 // Forecasts each layer, and judges the bin by the worst of them.
-import ./layer { Layer, Policy }
-import ./life { Life }
+import ./layer { Layer, Policy, cost_only_rises, the_latest_reading_holds }
+import ./life { Life, rate, whole_life }
 import ./wall_time { WallTime }
 
 // `runs_out` is on the same scale as a WallTime, but a forecast can be past the calendar's end.
@@ -15,13 +15,23 @@ pub spec fn Outlook.is_as_of(self, now: WallTime) -> Bool {
   }
 }
 
+// What a layer will have used by this minute. Its log is charged up to now, or to the end of today
+// if that's where its latest reading is, and that reading holds from then on.
+spec fn forecast_cost(policy: Policy, layer: Layer, now: WallTime, minute: Int) -> Int {
+  horizon = max(now, layer.latest().time.end())
+  layer.cost_until(policy, min(minute, horizon))
+    + max(minute - horizon, 0) * rate(policy.storage.safe_days(layer.latest().conditions))
+}
+
 pub fn outlook(policy: Policy, take layer: Layer, now: WallTime) -> Outlook {
   require layer.latest().time.start <= now
 
   claim result.layer == old layer and result.life == result.layer.life_at(policy, now)
-  claim result.minutes_left
-    == result.life.minutes_left(policy.storage.safe_days(result.layer.latest().conditions))
   claim result.is_as_of(now)
+
+  // The life runs out, or ran out, in the minute before `runs_out`.
+  claim forecast_cost(policy, result.layer, now, result.runs_out - 1) < whole_life
+  claim forecast_cost(policy, result.layer, now, result.runs_out) >= whole_life
 
   life = layer.life_at(policy, now)
 
@@ -32,8 +42,45 @@ pub fn outlook(policy: Policy, take layer: Layer, now: WallTime) -> Outlook {
   runs_out = layer.start()
     + ahead.minutes_lasted
     + ahead.minutes_left(policy.storage.safe_days(latest.conditions))
+  proof cost_only_rises(policy, layer, min(runs_out, now), now)
+  proof cost_only_rises(policy, layer, now, max(runs_out - 1, now))
+  proof cost_only_rises(policy, layer, now, max(latest.time.end(), now))
   minutes_left = if life.is_spent() { 0 } else { runs_out - now }
   Outlook { layer, life, minutes_left, runs_out }
+}
+
+// With no new reading, the run-out date doesn't move overnight, or at all until there's a gap.
+pub proof fn the_run_out_date_holds(policy: Policy, layer: Layer, then: WallTime, now: WallTime) {
+  require layer.latest().time.start <= then <= now <= layer.latest().time.end() + policy.gap_limit
+
+  claim outlook(policy, layer, then).runs_out == outlook(policy, layer, now).runs_out
+
+  (first, second) = (outlook(policy, layer, then).runs_out, outlook(policy, layer, now).runs_out)
+  if first < second { forecasts_agree(policy, layer, then, first, now, second - 1) }
+  if second < first { forecasts_agree(policy, layer, now, second, then, first - 1) }
+}
+
+proof fn forecasts_agree(
+  policy: Policy,
+  layer: Layer,
+  one: WallTime,
+  sooner: Int,
+  other: WallTime,
+  later: Int,
+) {
+  require max(one, other) <= layer.latest().time.end() + policy.gap_limit and sooner <= later
+
+  claim forecast_cost(policy, layer, one, sooner) <= forecast_cost(policy, layer, other, later)
+
+  end = layer.latest().time.end()
+  the_latest_reading_holds(policy, layer, max(min(sooner, one) - end, 0))
+  the_latest_reading_holds(policy, layer, max(min(later, other) - end, 0))
+  cost_only_rises(policy, layer, min(sooner, end), min(later, end))
+  pace = rate(policy.storage.safe_days(layer.latest().conditions))
+  prove forecast_cost(policy, layer, one, sooner)
+    == layer.cost_until(policy, min(sooner, end)) + max(sooner - end, 0) * pace
+  prove forecast_cost(policy, layer, other, later)
+    == layer.cost_until(policy, min(later, end)) + max(later - end, 0) * pace
 }
 
 pub type Outlooks = List<Outlook> where it.size > 0

@@ -8,9 +8,9 @@ part proofs/layer
 
 pub data Reading { time: Stamp, conditions: Conditions }
 
-// It's for the same minute as the other, and at least as warm and as wet.
+// It stands for all of the other's time, and is at least as warm and as wet.
 pub spec fn Reading.covers(self, other: Reading) -> Bool {
-  @time.start == other.time.start and is_no_worse(other.conditions, @conditions)
+  @time.takes_in(other.time) and is_no_worse(other.conditions, @conditions)
 }
 
 pub data Layer { name: Text, readings: List<Reading> }
@@ -41,21 +41,63 @@ spec fn stretch_cost(policy: Policy, minutes: Int, conditions: Conditions) -> In
     + max(minutes - policy.gap_limit, 0) * rate(policy.storage.gap_days(conditions))
 }
 
-// What all the stretches between a layer's first `count` readings cost.
-spec fn logged_cost(policy: Policy, readings: [Reading], count: Int) -> Int {
-  if count < 2 or count > readings.size { return 0 }
-  (from, to) = (readings[count - 2], readings[count - 1])
-  logged_cost(policy, readings, count - 1) + stretch_cost(
-    policy,
-    to.time.start - from.time.start,
-    from.conditions.worst_with(to.conditions),
+// How many of the readings have been passed by this minute.
+spec fn Layer.passed(self, minute: Int) -> Int {
+  @readings.find_where(reading => reading.time.end() > minute) else @readings.size
+}
+
+// When the stretch that follows this many readings begins.
+spec fn Layer.stretch_start(self, passed: Int) -> Int {
+  if 1 <= passed <= @readings.size { @readings[passed - 1].time.end() } else { @start() }
+}
+
+// The worst of the readings on either side of that stretch.
+spec fn Layer.around(self, passed: Int) -> Conditions {
+  last = @readings.size - 1
+  @readings[(passed - 1).clamp(0, last)].conditions.worst_with(
+    @readings[passed.clamp(0, last)].conditions
   )
+}
+
+spec fn Layer.minute_cost(self, policy: Policy, minute: Int) -> Int {
+  passed = @passed(minute)
+  if minute - @stretch_start(passed) < policy.gap_limit {
+    rate(policy.storage.safe_days(@around(passed)))
+  } else {
+    rate(policy.storage.gap_days(@around(passed)))
+  }
+}
+
+// What all the minutes of the layer's life before this one cost.
+pub spec fn Layer.cost_until(self, policy: Policy, minute: Int) -> Int {
+  decreases max(minute - @start(), 0)
+
+  if minute <= @start() { return 0 }
+  @cost_until(policy, minute - 1) + @minute_cost(policy, minute - 1)
+}
+
+// This is the layer's life at that time. If it's spent, it lasted until the minute that spent it.
+pub spec fn Layer.has_life(self, policy: Policy, life: Life, now: Int) -> Bool {
+  end = @start() + life.minutes_lasted
+  life.used == min(@cost_until(policy, now), whole_life)
+    and if life.is_spent() {
+      end <= now and @cost_until(policy, end - 1) < whole_life <= @cost_until(policy, end)
+    } else {
+      end == now
+    }
 }
 
 fn Policy.charge(self, life: Life, minutes: Size, conditions: Conditions) -> Life {
   claim result.used == min(life.used + stretch_cost(self, minutes, conditions), whole_life)
   claim result.minutes_lasted <= life.minutes_lasted + minutes
   claim result.is_spent() or result.minutes_lasted == life.minutes_lasted + minutes
+  claim if life.is_spent() { result == life }
+  claim if result.is_spent() and not life.is_spent() {
+    lasted = result.minutes_lasted - life.minutes_lasted
+    lasted > 0
+      and life.used + stretch_cost(self, lasted - 1, conditions) < whole_life
+      and life.used + stretch_cost(self, lasted, conditions) >= whole_life
+  }
 
   covered = min(minutes, @gap_limit)
   life
@@ -67,28 +109,42 @@ fn Policy.charge(self, life: Life, minutes: Size, conditions: Conditions) -> Lif
 // worst of both. The time since the latest reading is charged at that reading. A reading with a
 // date alone is at the end of its day, so `now` can be partway through the stretch before it.
 pub fn Layer.life_at(self, policy: Policy, now: Int) -> Life {
-  require @latest().time.start <= now
+  require @latest().time.start <= now <= wall_time.calendar_end
 
   claim never panics
-  claim result.used == min(
-    logged_cost(policy, @readings, @readings.size)
-      + stretch_cost(policy, now - @latest().time.start, @latest().conditions),
-    whole_life,
-  )
+  claim @has_life(policy, result, now)
 
   var life = Life.new(), from: Int = @start(), before = @readings[0].conditions
-  for reading in @readings {
+  for at, reading in @readings {
+    invariant from == min(@stretch_start(at), now) and @has_life(policy, life, from)
+    invariant before == @readings[max(at - 1, 0)].conditions
+
     to = min(reading.time.end(), now)
+    proof charging_keeps_up(policy, self, at, life, to - from)
     life = policy.charge(life, to - from, before.worst_with(reading.conditions))
     from = to
     before = reading.conditions
   }
 
+  proof if from < now {
+    charging_keeps_up(policy, self, @readings.size, life, now - from)
+  }
+
   policy.charge(life, now - from, before)
 }
 
-// Take a layer at one time, and again later, with whatever readings came in meanwhile. An old
-// reading may have got worse, by being merged with another for the same minute.
+// These readings cover the earlier ones, and any that's new isn't over before `then`. So an old
+// reading may have got worse, or become part of one for the whole of that day.
+pub spec fn Layer.follows(self, earlier: Layer, then: WallTime) -> Bool {
+  every was in earlier.readings {
+    any reading in @readings { reading.covers(was) }
+  }
+    and every reading in @readings {
+      reading.time.last() >= then or any was in earlier.readings { was.time == reading.time }
+    }
+}
+
+// Take a layer at one time, and again later, with whatever readings came in meanwhile.
 pub proof fn used_life_stays_used(
   policy: Policy,
   earlier: Layer,
@@ -97,40 +153,35 @@ pub proof fn used_life_stays_used(
   now: WallTime,
 ) {
   require earlier.latest().time.start <= then <= now and later.latest().time.start <= now
-  require later.readings.size >= earlier.readings.size
-  require every i, reading in later.readings {
-    if i < earlier.readings.size {
-      reading.covers(earlier.readings[i])
-    } else {
-      reading.time.start >= then
-    }
-  }
+  require later.follows(earlier, then)
 
   claim later.life_at(policy, now).used >= earlier.life_at(policy, then).used
   claim if earlier.life_at(policy, then).is_spent() { later.life_at(policy, now).is_spent() }
 
-  count = earlier.readings.size
-  worse_readings_cost_no_less(policy, earlier, later, count)
-  (last, merged) = (earlier.latest(), later.readings[count - 1])
-  if later.readings.size == count {
-    cost_grows(
-      policy,
-      then - last.time.start,
-      last.conditions,
-      now - last.time.start,
-      merged.conditions,
-    )
-  } else {
-    next = later.readings[count]
-    cost_grows(
-      policy,
-      then - last.time.start,
-      last.conditions,
-      next.time.start - last.time.start,
-      merged.conditions.worst_with(next.conditions),
-    )
-    logged_cost_grows(policy, later, count + 1, later.readings.size)
+  the_past_costs_no_less(policy, earlier, later, then, then)
+  cost_only_rises(policy, later, then, now)
+}
+
+pub proof fn cost_only_rises(policy: Policy, layer: Layer, sooner: Int, later: Int) {
+  require sooner <= later
+
+  claim 0 <= layer.cost_until(policy, sooner) <= layer.cost_until(policy, later)
+  decreases max(later - layer.start(), 0)
+
+  if later > layer.start() {
+    cost_only_rises(policy, layer, min(sooner, later - 1), later - 1)
   }
+}
+
+// From the latest reading up to the gap limit, each minute costs what that reading's entry says.
+pub proof fn the_latest_reading_holds(policy: Policy, layer: Layer, minutes: Int) {
+  require 0 <= minutes <= policy.gap_limit
+
+  claim layer.cost_until(policy, layer.latest().time.end() + minutes)
+    == layer.cost_until(policy, layer.latest().time.end())
+      + minutes * rate(policy.storage.safe_days(layer.latest().conditions))
+
+  minutes_add_up(policy, layer, layer.readings.size, minutes)
 }
 
 // If the grain was never warmer or wetter than the readings on either side of a stretch, gap or

@@ -1,9 +1,9 @@
 // Gathers the readings of one bin from CSV logs, whose rows may be in any order.
 import unicode
 import ./cells { Row, plain, read_rows }
-import ./conditions { Conditions, Temperature }
-import ./layer { Layer, Policy, Reading, used_life_stays_used }
-import ./wall_time { WallTime }
+import ./conditions { Conditions, Temperature, is_no_worse }
+import ./layer { Layer, Policy, Reading, times_rise, used_life_stays_used }
+import ./wall_time { Stamp, WallTime }
 
 part proofs/logbook
 
@@ -165,26 +165,78 @@ pub spec fn Entries.has_started(self, now: WallTime) -> Bool {
 pub spec fn Entries.is_summed_up_by(self, layer: Layer, now: WallTime) -> Bool {
   layer.name == @name
     and every row in @readings {
-      if row.time.start <= now { is_covered(row, layer.readings) }
+      if row.time.start <= now {
+        any reading in layer.readings { reading.time.takes_in(row.time) }
+      }
     }
-    and every reading in layer.readings {
-      reading.time.start <= now and comes_from(reading, @readings)
+    and every reading in layer.readings { @add_up_to(reading, now) }
+}
+
+// The reading has the time of one of these rows, and the warmest and wettest that count toward it.
+pub spec fn Entries.add_up_to(self, reading: Reading, now: WallTime) -> Bool {
+  reading.time.start <= now
+    and any row in @readings { row.time == reading.time }
+    and every row in @readings {
+      if @counts_toward(row, reading.time, now) { is_no_worse(row.conditions, reading.conditions) }
+    }
+    and any row in @readings {
+      @counts_toward(row, reading.time, now)
+        and row.conditions.temperature == reading.conditions.temperature
+    }
+    and any row in @readings {
+      @counts_toward(row, reading.time, now)
+        and row.conditions.moisture == reading.conditions.moisture
     }
 }
 
-pub spec fn is_covered(row: Reading, readings: [Reading]) -> Bool {
+// A row counts toward the reading for its own minute or day, and toward that of each timed row in
+// the hour after it.
+pub spec fn Entries.counts_toward(self, row: Reading, time: Stamp, now: WallTime) -> Bool {
+  any other in @readings {
+    other.time.start <= now
+      and time.takes_in(other.time)
+      and (row.time == other.time or is_in_hour_before(row.time, other.time))
+  }
+}
+
+pub spec fn is_in_hour_before(earlier: Stamp, later: Stamp) -> Bool {
+  not earlier.is_date_alone and not later.is_date_alone and 0 <= later.start - earlier.start < 60
+}
+
+spec fn is_covered(row: Reading, readings: [Reading]) -> Bool {
   any reading in readings { reading.covers(row) }
 }
 
-// The reading's temperature and its moisture were each logged for its minute.
-pub spec fn comes_from(reading: Reading, rows: [Reading]) -> Bool {
+// The reading has a row's time, and its temperature and its moisture were each logged within that.
+spec fn comes_from(reading: Reading, rows: [Reading]) -> Bool {
   Conditions { temperature, moisture } = reading.conditions
-  rows.any(
-    row => row.time.start == reading.time.start and row.conditions.temperature == temperature
-  )
+  rows.any(row => row.time == reading.time)
     and rows.any(
-      row => row.time.start == reading.time.start and row.conditions.moisture == moisture
+      row => reading.time.takes_in(row.time) and row.conditions.temperature == temperature
     )
+    and rows.any(row => reading.time.takes_in(row.time) and row.conditions.moisture == moisture)
+}
+
+// Each is timed, and is for a later minute than all those before it.
+spec fn are_timed_in_order(readings: [Reading]) -> Bool {
+  every j, reading in readings {
+    not reading.time.is_date_alone
+      and every i in 0..j { readings[i].time.start < reading.time.start }
+  }
+}
+
+// It has the warmest and the wettest of these rows from the hour up to it.
+spec fn is_worst_of_hour(reading: Reading, rows: [Reading]) -> Bool {
+  Conditions { temperature, moisture } = reading.conditions
+  every row in rows {
+    if is_in_hour_before(row.time, reading.time) { is_no_worse(row.conditions, reading.conditions) }
+  }
+    and any row in rows {
+      is_in_hour_before(row.time, reading.time) and row.conditions.temperature == temperature
+    }
+    and any row in rows {
+      is_in_hour_before(row.time, reading.time) and row.conditions.moisture == moisture
+    }
 }
 
 fn Entries.layer_at(self, now: WallTime) -> Layer? {
@@ -192,17 +244,74 @@ fn Entries.layer_at(self, now: WallTime) -> Layer? {
   claim (result is not none) == @has_started(now)
   claim if result is some(layer) { @is_summed_up_by(layer, now) }
 
-  timed = in_order(@readings.filter(row => row.time.start <= now and not row.time.is_date_alone))
+  timed = @timed_readings(now)
   dated = @readings.filter(row => row.time.start <= now and row.time.is_date_alone)
-  readings = in_order(List.filled_by(timed.size, at => with_hour_before(timed, at)) + dated)
+  spec pieces = timed + dated
+  readings = in_order(timed + dated)
+  prove every row in @readings {
+    if row.time.start <= now {
+      any reading in readings { reading.time.takes_in(row.time) }
+    }
+  } by {
+    if row.time.start <= now {
+      prove any piece in pieces { piece.time == row.time }
+    }
+  }
+
+  prove every reading in readings { @add_up_to(reading, now) } by {
+    merged_reading_adds_up(self, now, pieces, readings, reading)
+  }
+
   if readings.is_empty() { none } else { Layer { name: @name, readings } }
+}
+
+// One reading for each minute that has a timed row.
+fn Entries.timed_readings(self, now: WallTime) -> List<Reading> {
+  claim every row in @readings {
+    if row.time.start <= now and not row.time.is_date_alone {
+      any reading in result { reading.time == row.time }
+    }
+  }
+
+  claim every reading in result { not reading.time.is_date_alone and @add_up_to(reading, now) }
+
+  rows = @readings.filter(row => row.time.start <= now and not row.time.is_date_alone)
+  spec written = rows
+  timed = in_order(rows)
+  proof times_rise(timed)
+  var readings = List<Reading>()
+  for at in 0..timed.size {
+    invariant readings.size == at
+    invariant every i in 0..at {
+      readings[i].time == timed[i].time and @add_up_to(readings[i], now)
+    }
+
+    reading = with_hour_before(timed, at)
+    proof timed_reading_adds_up(self, now, written, timed, reading)
+    readings.push(reading)
+  }
+
+  readings
 }
 
 // A layer's probes are read one after another, so a timed reading counts as the worst of itself and
 // those less than an hour before it. There's one for each minute at most, so the search is short.
 fn with_hour_before(timed: [Reading], at: Size) -> Reading {
+  proved require at < timed.size and are_timed_in_order(timed)
+
+  claim result.time == timed[at].time and is_worst_of_hour(result, timed)
+
   var reading = timed[at], first = at
   while first > 0 and reading.time.start - timed[first - 1].time.start < 60 {
+    invariant 0 <= first <= at and reading.time == timed[at].time
+    invariant reading.time.start - timed[first].time.start < 60
+    invariant every i in first..=at { is_no_worse(timed[i].conditions, reading.conditions) }
+    invariant any i in first..=at {
+      timed[i].conditions.temperature == reading.conditions.temperature
+    }
+
+    invariant any i in first..=at { timed[i].conditions.moisture == reading.conditions.moisture }
+
     first -= 1
     reading.conditions = reading.conditions.worst_with(timed[first].conditions)
   }
@@ -213,15 +322,18 @@ fn with_hour_before(timed: [Reading], at: Size) -> Reading {
 // Readings for the same minute, such as those of several sensors, become one with the worst of
 // each. So do all of a day's readings, if one of them has a date alone.
 fn in_order(take rows: List<Reading>) -> List<Reading> {
-  claim every i in 1..result.size { result[i - 1].time.start < result[i].time.start }
+  claim every i in 1..result.size { result[i - 1].time.last() < result[i].time.start }
   claim every row in old rows { is_covered(row, result) }
   claim every reading in result { comes_from(reading, old rows) }
 
   rows.sort_by(row => row.time.start)
   var readings = List<Reading>()
   for at, row in rows {
-    invariant at == 0 or readings[readings.size - 1].time.start == rows[at - 1].time.start
+    invariant (at == 0) == readings.is_empty()
+    invariant at == 0 or readings[readings.size - 1].time.start <= rows[at - 1].time.start
+    invariant every i in 1..readings.size { readings[i - 1].time.last() < readings[i].time.start }
     invariant every i in 0..at { is_covered(rows[i], readings) }
+    invariant every reading in readings { comes_from(reading, rows) }
 
     if edit readings.last() is some(latest) and row.time.start <= latest.time.last() {
       if row.time.is_date_alone { latest.time = row.time }
@@ -234,14 +346,36 @@ fn in_order(take rows: List<Reading>) -> List<Reading> {
   readings
 }
 
-// These rows include the earlier ones, in any order. Each new one is from `then` on, or is for a
-// minute that already had a reading, so none fills in a past that has been reported on.
+// Whatever a later probe says, the reading that it's part of is as warm and as wet as each probe
+// that was timed under an hour before it.
+pub proof fn no_probe_is_hidden(
+  entries: Entries,
+  layer: Layer,
+  now: WallTime,
+  first: Reading,
+  second: Reading,
+) {
+  require entries.is_summed_up_by(layer, now)
+  require entries.readings.has(first) and entries.readings.has(second)
+  require not first.time.is_date_alone and not second.time.is_date_alone
+  require first.time.start <= second.time.start <= min(first.time.start + 59, now)
+
+  claim layer.readings.last_where(reading => reading.time.start <= second.time.start)
+      is some(reading)
+    and is_no_worse(first.conditions, reading.conditions)
+
+  times_rise(layer.readings)
+}
+
+// These rows include the earlier ones, in any order. Each new one is timed from `then` on, has a
+// date alone that's that day's or later, or repeats the time of an old one. Any other is a
+// correction.
 pub spec fn Entries.follows(self, earlier: Entries, then: WallTime) -> Bool {
-  earlier.readings.all(row => @readings.has(row))
-    and @readings.all(
-      row => row.time.start >= then
-        or earlier.readings.any(other => other.time.start == row.time.start)
-    )
+  earlier.readings.all(row => @readings.has(row)) and every row in @readings {
+    row.time.start >= then
+      or (row.time.is_date_alone and then - row.time.start < 24 * 60)
+      or earlier.readings.any(other => other.time == row.time)
+  }
 }
 
 pub spec fn Logbook.follows(self, earlier: Logbook, then: WallTime) -> Bool {
@@ -267,6 +401,5 @@ pub proof fn new_rows_give_no_life_back(
 
   old_readings_are_covered(old_rows, earlier, then, new_rows, later, now)
   no_reading_is_filled_in(old_rows, earlier, then, new_rows, later, now)
-  readings_line_up(earlier, later, then, earlier.readings.size)
   used_life_stays_used(policy, earlier, then, later, now)
 }

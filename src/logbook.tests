@@ -1,6 +1,5 @@
 import ./conditions { Percent }
 import ./samples { dated_layer_of, day, grain }
-import ./wall_time { Stamp }
 
 const header = "time,layer,temperature,moisture\n"
 

@@ -7,12 +7,15 @@ import ./life { minutes_per_day }
 // Minutes since the start of 1970.
 pub type WallTime = Int where time.min_millis / 60_000 <= it <= time.max_millis / 60_000
 
+// The end of the calendar's last day.
+pub const calendar_end = time.max_millis / 60_000 + 1
+
 // A time as it's written in a log. A date alone could be any time in the day that begins at
 // `start`.
 pub data Stamp { start: WallTime, is_date_alone: Bool = false }
   where not is_date_alone or start % minutes_per_day == 0
 
-// Waits are measured from and to this. For the calendar's last date, it's past any WallTime.
+// Waits are measured from and to this. It may be `calendar_end`, which is past any WallTime.
 pub fn Stamp.end(self) -> Int {
   if @is_date_alone { @start + minutes_per_day } else { @start }
 }
@@ -20,6 +23,15 @@ pub fn Stamp.end(self) -> Int {
 // The last minute that it could stand for.
 pub fn Stamp.last(self) -> Int {
   if @is_date_alone { @end() - 1 } else { @start }
+}
+
+pub spec fn Stamp.takes_in(self, other: Stamp) -> Bool {
+  @start <= other.start and other.last() <= @last()
+}
+
+// It has begun by this minute, and didn't end as long as `limit` before.
+pub spec fn Stamp.is_recent_at(self, minute: WallTime, limit: Size) -> Bool {
+  @start <= minute < @end() + limit
 }
 
 fn of(day: time.Date, clock: time.TimeOfDay) -> WallTime {

@@ -17,32 +17,91 @@ proof fn cost_grows(
   shorter_lives_go_faster(policy.storage.gap_days(harsh), policy.storage.gap_days(mild))
 }
 
-proof fn logged_cost_grows(policy: Policy, layer: Layer, fewer: Int, more: Int) {
-  require 1 <= fewer <= more <= layer.readings.size
+pub proof fn times_rise(readings: [Reading]) {
+  require every i in 1..readings.size { readings[i - 1].time.last() < readings[i].time.start }
 
-  claim logged_cost(policy, layer.readings, fewer) <= logged_cost(policy, layer.readings, more)
-  decreases more
-
-  if fewer < more { logged_cost_grows(policy, layer, fewer, more - 1) }
+  claim every j in 0..readings.size {
+    every i in 0..j { readings[i].time.last() < readings[j].time.start }
+  }
 }
 
-proof fn worse_readings_cost_no_less(policy: Policy, mild: Layer, harsh: Layer, count: Int) {
-  require 1 <= count <= min(mild.readings.size, harsh.readings.size)
-  require every i in 0..count { harsh.readings[i].covers(mild.readings[i]) }
+// The minutes at the start of a stretch cost what `Policy.charge` takes for them.
+proof fn minutes_add_up(policy: Policy, layer: Layer, passed: Int, minutes: Int) {
+  require 0 <= passed <= layer.readings.size and minutes >= 0
+  require passed == layer.readings.size
+    or layer.stretch_start(passed) + minutes <= layer.readings[passed].time.end()
 
-  claim logged_cost(policy, mild.readings, count) <= logged_cost(policy, harsh.readings, count)
-  decreases count
+  claim layer.cost_until(policy, layer.stretch_start(passed) + minutes)
+    == layer.cost_until(policy, layer.stretch_start(passed))
+      + stretch_cost(policy, minutes, layer.around(passed))
+  decreases minutes
 
-  if count > 1 {
-    worse_readings_cost_no_less(policy, mild, harsh, count - 1)
-    minutes = mild.readings[count - 1].time.start - mild.readings[count - 2].time.start
-    cost_grows(
-      policy,
-      minutes,
-      mild.readings[count - 2].conditions.worst_with(mild.readings[count - 1].conditions),
-      minutes,
-      harsh.readings[count - 2].conditions.worst_with(harsh.readings[count - 1].conditions),
-    )
+  if minutes > 0 {
+    times_rise(layer.readings)
+    prove layer.passed(layer.stretch_start(passed) + minutes - 1) == passed
+    minutes_add_up(policy, layer, passed, minutes - 1)
+  }
+}
+
+proof fn charging_keeps_up(policy: Policy, layer: Layer, passed: Int, life: Life, minutes: Size) {
+  require 0 <= passed <= layer.readings.size
+  require passed == layer.readings.size
+    or layer.stretch_start(passed) + minutes <= layer.readings[passed].time.end()
+  require layer.has_life(policy, life, layer.stretch_start(passed))
+
+  claim if policy.charge(life, minutes, layer.around(passed)) returns after {
+    layer.has_life(policy, after, layer.stretch_start(passed) + minutes)
+  }
+
+  minutes_add_up(policy, layer, passed, minutes)
+  cost_only_rises(policy, layer, layer.stretch_start(passed), layer.stretch_start(passed) + minutes)
+  if policy.charge(life, minutes, layer.around(passed)) returns after
+      and after.is_spent()
+      and not life.is_spent() {
+    lasted = after.minutes_lasted - life.minutes_lasted
+    minutes_add_up(policy, layer, passed, lasted - 1)
+    minutes_add_up(policy, layer, passed, lasted)
+  }
+}
+
+// A minute that's been reported on is now in a stretch that began no later, and is no milder.
+proof fn stretches_only_widen(earlier: Layer, later: Layer, then: WallTime, minute: Int) {
+  require later.follows(earlier, then) and earlier.latest().time.start <= then
+  require earlier.start() <= minute < then
+
+  claim later.stretch_start(later.passed(minute)) <= earlier.stretch_start(earlier.passed(minute))
+  claim is_no_worse(earlier.around(earlier.passed(minute)), later.around(later.passed(minute)))
+
+  times_rise(earlier.readings)
+  times_rise(later.readings)
+}
+
+proof fn the_past_costs_no_less(
+  policy: Policy,
+  earlier: Layer,
+  later: Layer,
+  then: WallTime,
+  until: Int,
+) {
+  require later.follows(earlier, then) and earlier.latest().time.start <= then and until <= then
+
+  claim earlier.cost_until(policy, until) <= later.cost_until(policy, until)
+  decreases max(until - earlier.start(), 0)
+
+  if until <= earlier.start() {
+    cost_only_rises(policy, later, until, until)
+  } else {
+    minute = until - 1
+    the_past_costs_no_less(policy, earlier, later, then, minute)
+    stretches_only_widen(earlier, later, then, minute)
+    (mild, harsh) = (earlier.around(earlier.passed(minute)), later.around(later.passed(minute)))
+    worse_grain_never_lasts_longer(policy.storage, mild, harsh)
+    gaps_never_last_longer(policy.storage, harsh)
+    shorter_lives_go_faster(policy.storage.safe_days(harsh), policy.storage.safe_days(mild))
+    shorter_lives_go_faster(policy.storage.gap_days(harsh), policy.storage.gap_days(mild))
+    shorter_lives_go_faster(policy.storage.gap_days(harsh), policy.storage.safe_days(harsh))
+    prove later.start() <= earlier.start()
+    prove earlier.minute_cost(policy, minute) <= later.minute_cost(policy, minute)
   }
 }
 

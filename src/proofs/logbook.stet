@@ -1,9 +1,115 @@
 // The lemmas behind the claims in logbook.stet.
 part of logbook
 
-proof fn times_rise(layer: Layer) {
-  claim every j in 0..layer.readings.size {
-    every i in 0..j { layer.readings[i].time.start < layer.readings[j].time.start }
+proof fn timed_reading_adds_up(
+  entries: Entries,
+  now: WallTime,
+  rows: [Reading],
+  timed: [Reading],
+  reading: Reading,
+) {
+  require every row in entries.readings {
+    if row.time.start <= now and not row.time.is_date_alone { is_covered(row, timed) }
+  }
+
+  require every row in rows {
+    entries.readings.has(row) and row.time.start <= now and not row.time.is_date_alone
+  }
+
+  require every one in timed { comes_from(one, rows) }
+  require any one in timed { one.time == reading.time }
+  require is_worst_of_hour(reading, timed)
+
+  claim entries.add_up_to(reading, now)
+
+  prove every one in timed { not one.time.is_date_alone }
+  prove not reading.time.is_date_alone and reading.time.start <= now
+  prove any row in entries.readings { row.time == reading.time }
+  prove every row in entries.readings {
+    entries.counts_toward(row, reading.time, now) == is_in_hour_before(row.time, reading.time)
+  }
+
+  prove is_worst_of_hour(reading, entries.readings)
+}
+
+// The pieces are the timed readings and the dated rows, which `in_order` merges into the readings.
+proof fn merged_reading_adds_up(
+  entries: Entries,
+  now: WallTime,
+  pieces: [Reading],
+  readings: [Reading],
+  reading: Reading,
+) {
+  require every row in entries.readings {
+    if row.time.start <= now {
+      if row.time.is_date_alone {
+        pieces.has(row)
+      } else {
+        any piece in pieces { piece.time == row.time }
+      }
+    }
+  }
+
+  require every piece in pieces {
+    if piece.time.is_date_alone {
+      entries.readings.has(piece) and piece.time.start <= now
+    } else {
+      entries.add_up_to(piece, now)
+    }
+  }
+
+  require every i in 1..readings.size { readings[i - 1].time.last() < readings[i].time.start }
+  require every piece in pieces { is_covered(piece, readings) }
+  require readings.has(reading) and comes_from(reading, pieces)
+
+  claim entries.add_up_to(reading, now)
+
+  prove every piece in pieces {
+    if reading.time.takes_in(piece.time) { is_no_worse(piece.conditions, reading.conditions) }
+  } by {
+    times_rise(readings)
+  }
+
+  prove every row in entries.readings {
+    if entries.counts_toward(row, reading.time, now) {
+      is_no_worse(row.conditions, reading.conditions)
+    }
+  } by {
+    if entries.readings.first_where(
+      other => other.time.start <= now
+        and reading.time.takes_in(other.time)
+        and (row.time == other.time or is_in_hour_before(row.time, other.time))
+    ) is some(other) {
+      if row.time.is_date_alone {
+        prove pieces.has(row)
+      } else {
+        prove entries.counts_toward(row, other.time, now)
+        prove any piece in pieces {
+          piece.time == other.time and is_no_worse(row.conditions, piece.conditions)
+        }
+      }
+    }
+  }
+
+  prove every piece in pieces {
+    if reading.time.takes_in(piece.time) {
+      any row in entries.readings {
+        entries.counts_toward(row, reading.time, now)
+          and row.conditions.temperature == piece.conditions.temperature
+      }
+        and any row in entries.readings {
+          entries.counts_toward(row, reading.time, now)
+            and row.conditions.moisture == piece.conditions.moisture
+        }
+    }
+  } by {
+    if reading.time.takes_in(piece.time) {
+      prove every row in entries.readings {
+        if entries.counts_toward(row, piece.time, now) {
+          entries.counts_toward(row, reading.time, now)
+        }
+      }
+    }
   }
 }
 
@@ -20,7 +126,7 @@ proof fn old_readings_are_covered(
 
   claim every reading in earlier.readings { is_covered(reading, later.readings) }
 
-  times_rise(later)
+  times_rise(later.readings)
 }
 
 proof fn no_reading_is_filled_in(
@@ -35,24 +141,21 @@ proof fn no_reading_is_filled_in(
   require old_rows.is_summed_up_by(earlier, then) and new_rows.is_summed_up_by(later, now)
 
   claim every reading in later.readings {
-    reading.time.start >= then
-      or earlier.readings.any(other => other.time.start == reading.time.start)
-  }
-}
-
-// Both layers are in order, so readings for the same minute are at the same position.
-proof fn readings_line_up(earlier: Layer, later: Layer, then: WallTime, count: Int) {
-  require 0 <= count <= earlier.readings.size and earlier.latest().time.start <= then
-  require every reading in earlier.readings { is_covered(reading, later.readings) }
-  require every reading in later.readings {
-    reading.time.start >= then
-      or earlier.readings.any(other => other.time.start == reading.time.start)
+    reading.time.last() >= then or any was in earlier.readings { was.time == reading.time }
   }
 
-  claim count <= later.readings.size
-  claim every i in 0..count { later.readings[i].covers(earlier.readings[i]) }
-  decreases count
-
-  times_rise(earlier)
-  if count > 0 { readings_line_up(earlier, later, then, count - 1) }
+  prove every reading in later.readings {
+    reading.time.last() >= then or any was in earlier.readings { was.time == reading.time }
+  } by {
+    if reading.time.last() < then {
+      prove any row in new_rows.readings { row.time == reading.time }
+      prove any row in old_rows.readings { row.time == reading.time }
+      if earlier.readings.first_where(was => was.time.takes_in(reading.time)) is some(was) {
+        prove any row in new_rows.readings { row.time == was.time }
+        prove any one in later.readings { one.time.takes_in(was.time) }
+        times_rise(later.readings)
+        prove was.time == reading.time
+      }
+    }
+  }
 }
