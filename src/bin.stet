@@ -77,6 +77,8 @@ proof fn forecasts_agree(
   the_latest_reading_holds(policy, layer, max(min(later, other) - end, 0))
   cost_only_rises(policy, layer, min(sooner, end), min(later, end))
   pace = rate(policy.storage.safe_days(layer.latest().conditions))
+
+  // Neither report has a gap, so when it's made doesn't change the forecast.
   prove forecast_cost(policy, layer, one, sooner)
     == layer.cost_until(policy, min(sooner, end)) + max(sooner - end, 0) * pace
   prove forecast_cost(policy, layer, other, later)

@@ -248,15 +248,6 @@ fn Entries.layer_at(self, now: WallTime) -> Layer? {
   dated = @readings.filter(row => row.time.start <= now and row.time.is_date_alone)
   spec pieces = timed + dated
   readings = in_order(timed + dated)
-  prove every row in @readings {
-    if row.time.start <= now {
-      any reading in readings { reading.time.takes_in(row.time) }
-    }
-  } by {
-    if row.time.start <= now {
-      prove any piece in pieces { piece.time == row.time }
-    }
-  }
 
   prove every reading in readings { @add_up_to(reading, now) } by {
     merged_reading_adds_up(self, now, pieces, readings, reading)
@@ -278,13 +269,9 @@ fn Entries.timed_readings(self, now: WallTime) -> List<Reading> {
   rows = @readings.filter(row => row.time.start <= now and not row.time.is_date_alone)
   spec written = rows
   timed = in_order(rows)
-  proof times_rise(timed)
   var readings = List<Reading>()
   for at in 0..timed.size {
     invariant readings.size == at
-    invariant every i in 0..at {
-      readings[i].time == timed[i].time and @add_up_to(readings[i], now)
-    }
 
     reading = with_hour_before(timed, at)
     proof timed_reading_adds_up(self, now, written, timed, reading)
@@ -303,15 +290,6 @@ fn with_hour_before(timed: [Reading], at: Size) -> Reading {
 
   var reading = timed[at], first = at
   while first > 0 and reading.time.start - timed[first - 1].time.start < 60 {
-    invariant 0 <= first <= at and reading.time == timed[at].time
-    invariant reading.time.start - timed[first].time.start < 60
-    invariant every i in first..=at { is_no_worse(timed[i].conditions, reading.conditions) }
-    invariant any i in first..=at {
-      timed[i].conditions.temperature == reading.conditions.temperature
-    }
-
-    invariant any i in first..=at { timed[i].conditions.moisture == reading.conditions.moisture }
-
     first -= 1
     reading.conditions = reading.conditions.worst_with(timed[first].conditions)
   }
@@ -331,7 +309,6 @@ fn in_order(take rows: List<Reading>) -> List<Reading> {
   for at, row in rows {
     invariant (at == 0) == readings.is_empty()
     invariant at == 0 or readings[readings.size - 1].time.start <= rows[at - 1].time.start
-    invariant every i in 1..readings.size { readings[i - 1].time.last() < readings[i].time.start }
     invariant every i in 0..at { is_covered(rows[i], readings) }
     invariant every reading in readings { comes_from(reading, rows) }
 

@@ -54,7 +54,6 @@ proof fn charging_keeps_up(policy: Policy, layer: Layer, passed: Int, life: Life
   }
 
   minutes_add_up(policy, layer, passed, minutes)
-  cost_only_rises(policy, layer, layer.stretch_start(passed), layer.stretch_start(passed) + minutes)
   if policy.charge(life, minutes, layer.around(passed)) returns after
       and after.is_spent()
       and not life.is_spent() {
@@ -88,9 +87,7 @@ proof fn the_past_costs_no_less(
   claim earlier.cost_until(policy, until) <= later.cost_until(policy, until)
   decreases max(until - earlier.start(), 0)
 
-  if until <= earlier.start() {
-    cost_only_rises(policy, later, until, until)
-  } else {
+  if until > earlier.start() {
     minute = until - 1
     the_past_costs_no_less(policy, earlier, later, then, minute)
     stretches_only_widen(earlier, later, then, minute)
@@ -100,8 +97,6 @@ proof fn the_past_costs_no_less(
     shorter_lives_go_faster(policy.storage.safe_days(harsh), policy.storage.safe_days(mild))
     shorter_lives_go_faster(policy.storage.gap_days(harsh), policy.storage.gap_days(mild))
     shorter_lives_go_faster(policy.storage.gap_days(harsh), policy.storage.safe_days(harsh))
-    prove later.start() <= earlier.start()
-    prove earlier.minute_cost(policy, minute) <= later.minute_cost(policy, minute)
   }
 }
 

@@ -21,15 +21,6 @@ proof fn timed_reading_adds_up(
   require is_worst_of_hour(reading, timed)
 
   claim entries.add_up_to(reading, now)
-
-  prove every one in timed { not one.time.is_date_alone }
-  prove not reading.time.is_date_alone and reading.time.start <= now
-  prove any row in entries.readings { row.time == reading.time }
-  prove every row in entries.readings {
-    entries.counts_toward(row, reading.time, now) == is_in_hour_before(row.time, reading.time)
-  }
-
-  prove is_worst_of_hour(reading, entries.readings)
 }
 
 // The pieces are the timed readings and the dated rows, which `in_order` merges into the readings.
@@ -80,9 +71,7 @@ proof fn merged_reading_adds_up(
         and reading.time.takes_in(other.time)
         and (row.time == other.time or is_in_hour_before(row.time, other.time))
     ) is some(other) {
-      if row.time.is_date_alone {
-        prove pieces.has(row)
-      } else {
+      if not row.time.is_date_alone {
         prove entries.counts_toward(row, other.time, now)
         prove any piece in pieces {
           piece.time == other.time and is_no_worse(row.conditions, piece.conditions)
@@ -102,14 +91,6 @@ proof fn merged_reading_adds_up(
             and row.conditions.moisture == piece.conditions.moisture
         }
     }
-  } by {
-    if reading.time.takes_in(piece.time) {
-      prove every row in entries.readings {
-        if entries.counts_toward(row, piece.time, now) {
-          entries.counts_toward(row, reading.time, now)
-        }
-      }
-    }
   }
 }
 
@@ -125,8 +106,6 @@ proof fn old_readings_are_covered(
   require old_rows.is_summed_up_by(earlier, then) and new_rows.is_summed_up_by(later, now)
 
   claim every reading in earlier.readings { is_covered(reading, later.readings) }
-
-  times_rise(later.readings)
 }
 
 proof fn no_reading_is_filled_in(
@@ -152,9 +131,7 @@ proof fn no_reading_is_filled_in(
       prove any row in old_rows.readings { row.time == reading.time }
       if earlier.readings.first_where(was => was.time.takes_in(reading.time)) is some(was) {
         prove any row in new_rows.readings { row.time == was.time }
-        prove any one in later.readings { one.time.takes_in(was.time) }
         times_rise(later.readings)
-        prove was.time == reading.time
       }
     }
   }
