@@ -511,3 +511,11 @@ test "a log with only its header is refused, even beside a good one" with scenar
       == refused("floor.csv:1: the log has no rows below its header")
   })
 }
+
+test "last month's notebook undoes a gap's charge, though its last line has no end" with scenarios {
+  with_log("2026-10-01,top,40,16\n2026-10-25,top,40,16\n", () => {
+    write_file("notebook", "{header}2026-10-13,top,40,16")
+    expect report_on("2026-10-26").stdout.contains(" 47.5% ")
+    expect run_command("-t table log notebook --as-of 2026-10-26").stdout.contains(" 12.5% ")
+  })
+}

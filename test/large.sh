@@ -19,3 +19,17 @@ awk 'BEGIN {
 [ "$(grep -c ' 10\.0%  *3285\.0 ' out)" = 99 ]
 grep -q '^L77  *50\.0%  *365\.0 ' out
 grep -qF 'First to run out: L77 (2028-01-01).' out
+
+# A row for every minute of the year has the most rows in each hour. The one hot probe an hour is
+# never out of sight.
+awk 'BEGIN {
+  split("31 28 31 30 31 30 31 31 30 31 30 31", days)
+  print "time,layer,temperature,moisture"
+  for (month = 1; month <= 12; month++)
+    for (day = 1; day <= days[month]; day++)
+      for (at = 0; at < 1440; at++)
+        printf "2026-%02d-%02d %02d:%02d,top,%d,14\n", month, day, at / 60, at % 60, (at % 60 ? 40 : 60)
+}' > log
+
+"$PROGRAM" --table table log --as-of 2027-01-01 > out
+grep -q '^top  *50\.0%  *365\.0 ' out
