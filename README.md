@@ -45,13 +45,6 @@ refused, since its export may have failed.
     2026-10-01,top,60,16
     2026-10-11 14:30,top,57,15.5
 
-- **Spell a layer's name the same way each time.** Only case is ignored, so "top 1" and "top1" are
-  two layers, each with part of the loss.
-- **Give probes their own layer names if they're read an hour or more apart.** Otherwise the later
-  one is taken for the same grain, and a cool probe hides a hot one.
-- **Leave out a failed probe's rows,** so that they count as a gap. A log with a temperature below
-  -80, in either unit, is refused. A probe that fails to a likelier number, such as 0, is believed.
-
 ## How time is charged
 Ten days in conditions that allow forty use a quarter of a layer's life. Where something isn't
 known, the program leans toward more loss.
@@ -75,17 +68,39 @@ being charged like the stretch before it, so the run-out date doesn't move overn
 measured from and to the day's end, though the reading is shown by its own date. A row timed 00:00
 on the next day is a separate, later reading. `--as-of` with a date alone is the start of that day.
 
+## Limits
+- **Corrections can lower the share.** Nothing is saved, so each report is worked out afresh. New
+  rows that are timed from your last report on, or dated that day or later with no time, never lower
+  a share or bring back a spent layer. Any other row for a time that's been reported on is a
+  correction, and may do either, as may a changed table or gap limit. That's how typing in last
+  month's notebook undoes a gap's charge.
+- **Life begins at a layer's first reading,** so time in the field or the truck isn't counted.
+- **A misspelled name is another layer.** Only case is ignored, so "top 1" and "top1" are two
+  layers, each with part of the loss.
+- **Probes that are read an hour or more apart need their own layer names.** Otherwise the later one
+  is taken for the same grain, and a cool probe hides a hot one.
+- **Leave out a failed probe's rows,** so that they count as a gap. A log with a temperature below
+  -80, in either unit, is refused. A probe that fails to a likelier number, such as 0, is believed.
+- **A last line with no line end is accepted,** so a file that was cut short, with 16 for 16.8,
+  isn't noticed.
+- **The worst layer is the first to run out,** even if another has used more so far.
+- **Grain above the table is charged at the table's shortest life.** The real loss may be faster.
+  It may also be much slower, for cold grain that's only too wet, or has a gap in the wettest
+  column.
+
 ## What's proved, and what's tested
 The proofs are for any table and any rows, in any order. They start once the files' text has been
 read into numbers, and they're about runs that finish.
 
 **Charging**
-- Each row that's been read is filed under its layer. Sorting and merging leave out only the rows
-  that are later than the report, and give each minute the warmest and wettest that was logged for
-  it.
-- The used share is the sum of what each stretch costs, up to 100%. A stretch uses its exact share,
-  rounded up. Every minute costs something until the layer is spent, including in gaps and beyond
-  the table.
+- Each row that's been read is filed under its layer. No row that's filed is below -80°, and every
+  log that's accepted has a row.
+- Sorting and merging leave out only the rows that are later than the report. Each reading, for a
+  minute or for a dated day, is the warmest and wettest of its own rows and of the timed rows less
+  than an hour before its timed ones. So no probe hides one that was timed under an hour earlier.
+- The used share is the sum of what each minute up to the report costs, up to 100%. A stretch uses
+  its exact share, rounded up. Every minute costs something until the layer is spent, including in
+  gaps and beyond the table.
 - The entry that's read is the one under "How time is charged": on, between, below or above the
   entries, and for a gap. Warmer or wetter grain never gets more days, and nor does a gap.
 - A gap costs more than the same time would if it were measured, if the table's days fall at each
@@ -95,32 +110,35 @@ read into numbers, and they're about runs that finish.
 
 **Used life stays used**
 - From one report to a later one, with the same table and gap limit, no layer drops out, no share
-  falls, and a spent layer or bin stays spent. That covers any new rows from the first report's time
-  on, and second readings for a minute that has one. It doesn't cover other rows for an earlier
-  time, such as one with just today's date that's added after today's report. Those can lower the
-  share and bring a spent layer back (see NOTES.md).
+  falls, and a spent layer or bin stays spent. That covers any new rows that are timed from the
+  first report on, that have a date alone of that day or later, or that have the same time or the
+  same date alone as an old row of their layer. It doesn't cover corrections.
 - Rounding a share for display can't make it fall, or show 100% for a layer that isn't spent.
 
 **The forecast and the bin**
-- The forecast ends in the minute that the life would run out at the latest reading.
+- The forecast ends in the minute that the life would run out at the latest reading, after the rest
+  of today if that reading has just today's date. For a spent layer, it's the minute that it ran
+  out.
+- With the same readings, that minute doesn't move from one report to the next until there's a gap.
 - Every layer that has a row by the report's time is judged, from its own rows. No layer has fewer
   days left than the bin, and once the report is printed, the run ends as spent exactly when a layer
   is.
 
 **Warnings**
 - Each wait that's over the gap limit gets a warning, including that of a log that has stopped. So
-  every minute of a layer's life with no recent reading is within a warning's dates.
+  every minute of a layer's life with no recent reading is within a warning's dates. A date alone
+  is recent from the start of its day until the gap limit after its end.
 - So is each counted row that's beyond an edge of the table, and each row that's too late to count.
 - A gap's warning goes by the entry that the gap is charged at: the next step, or the shortest life.
 - A line is printed for every warning.
 
-Only tested: reading the files and options, the clock, the date on which a spent layer ran out and
-so which of two spent layers is named, ties, the order of the layers, that a late start's warning
-reaches the report, that no warning is a false alarm, the report's wording and the figures' places
-in it, and the numbers of the exit codes. Everything that the command prints is compared with an
-independent model in exact fractions, on generated tables of up to 5 by 5 entries, and logs of up to
-six layers that are timed to the minute and can span many months. It's also run on a year of hourly
-readings for 100 layers.
+Only tested: reading the files and options, including which times are a date alone, the clock, ties,
+the order of the layers, that a late start's warning reaches the report, that no warning is a false
+alarm, the report's wording, its dates, the lengths of its gaps and the figures' places in it, and
+the numbers of the exit codes. Everything that the command prints is compared with an independent
+model in exact fractions, on generated tables of up to 5 by 5 entries, and logs of up to six layers
+that mix times with dates alone and can span many months. It's also run on a year of hourly readings
+for 100 layers, and a year of readings a minute apart for one.
 
 Checked on every run, and not proved: that the table which was read is full and in order, and never
 gives worse grain more days.
