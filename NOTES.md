@@ -8,17 +8,22 @@ None.
    use a quarter.
 2. Life that's been used stays used. New rows timed from the last report on, or dated that report's
    day or later with no time, never lower a share or bring back a spent layer. Only a correction
-   can: any other row, or a changed table or gap limit.
-3. Warmer or wetter grain never gets more days than cooler or drier grain.
+   can: any other row, a changed table or gap limit, or turning `--interpolate` on or off.
+3. Warmer or wetter grain never gets more days than cooler or drier grain, however small the
+   difference, with `--interpolate` or without: on, between or beyond the entries, in a gap or not.
 4. Gaps in the log and readings beyond the table are pointed out, and are never free.
 5. The days left are what the unused share lasts if the latest conditions hold, and no more. If
    the latest reading has just today's date, the rest of today is charged like the stretch before
    it.
 6. A bin is judged by its worst layer.
 7. A cooler or drier probe never hides one timed under an hour earlier.
+8. `--interpolate` never shows a layer with more used or fewer days left than the same run without
+   it, and grain exactly on an entry gets exactly that entry's days.
 
 ## Other rules
 - A table entry is from 0.1 to 100,000 days, with at most one decimal place.
+- With `--interpolate`, a minute's share is rounded up by less than 3 parts in 10^18 of a life. Over
+  the longest life, that's under a tenth of a minute.
 - Of layers that are already spent, the worst is the one that ran out earliest. A tie goes to the
   layer that the logs name first.
 - Temperatures and moistures are rounded to four decimal places as they're read.
