@@ -1,6 +1,7 @@
 // Forecasts each layer, and judges the bin by the worst of them.
-import ./layer { Layer, Policy, cost_only_rises, the_latest_reading_holds }
-import ./life { Life, rate, whole_life }
+import ./layer { Layer, cost_only_rises, the_latest_reading_holds }
+import ./life { Life, whole_life }
+import ./policy { Policy }
 import ./wall_time { WallTime }
 
 // `runs_out` is on the same scale as a WallTime, but a forecast can be past the calendar's end.
@@ -20,7 +21,7 @@ pub spec fn Outlook.is_as_of(self, now: WallTime) -> Bool {
 spec fn forecast_cost(policy: Policy, layer: Layer, now: WallTime, minute: Int) -> Int {
   horizon = max(now, layer.latest().time.end())
   layer.cost_until(policy, min(minute, horizon))
-    + max(minute - horizon, 0) * rate(policy.storage.safe_days(layer.latest().conditions))
+    + max(minute - horizon, 0) * policy.measured_rate(layer.latest().conditions)
 }
 
 pub fn outlook(policy: Policy, take layer: Layer, now: WallTime) -> Outlook {
@@ -41,7 +42,7 @@ pub fn outlook(policy: Policy, take layer: Layer, now: WallTime) -> Outlook {
   ahead = if latest.time.end() > now { layer.life_at(policy, latest.time.end()) } else { life }
   runs_out = layer.start()
     + ahead.minutes_lasted
-    + ahead.minutes_left(policy.storage.safe_days(latest.conditions))
+    + ahead.minutes_left(policy.measured_rate(latest.conditions))
   proof cost_only_rises(policy, layer, min(runs_out, now), now)
   proof cost_only_rises(policy, layer, now, max(runs_out - 1, now))
   proof cost_only_rises(policy, layer, now, max(latest.time.end(), now))
@@ -76,7 +77,7 @@ proof fn forecasts_agree(
   the_latest_reading_holds(policy, layer, max(min(sooner, one) - end, 0))
   the_latest_reading_holds(policy, layer, max(min(later, other) - end, 0))
   cost_only_rises(policy, layer, min(sooner, end), min(later, end))
-  pace = rate(policy.storage.safe_days(layer.latest().conditions))
+  pace = policy.measured_rate(layer.latest().conditions)
 
   // Neither report has a gap, so when it's made doesn't change the forecast.
   prove forecast_cost(policy, layer, one, sooner)

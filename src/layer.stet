@@ -1,7 +1,7 @@
 // Charges a layer of grain for each stretch of its log.
 import ./conditions { Conditions, is_no_worse }
-import ./life { Life, rate, shorter_lives_go_faster, whole_life }
-import ./storage_table { StorageTable, gaps_never_last_longer, worse_grain_never_lasts_longer }
+import ./life { Life, whole_life }
+import ./policy { Policy, gaps_never_cost_less, worse_grain_never_costs_less }
 import ./wall_time { Stamp, WallTime }
 
 part proofs/layer
@@ -16,10 +16,6 @@ pub spec fn Reading.covers(self, other: Reading) -> Bool {
 pub data Layer { name: Text, readings: List<Reading> }
   where readings.size > 0,
     every i in 1..readings.size { readings[i - 1].time.last() < readings[i].time.start }
-
-// How time is charged. A reading is good for `gap_limit` minutes, and the rest of the wait for the
-// next one is a gap.
-pub data Policy { storage: StorageTable, gap_limit: Size }
 
 pub fn Layer.start(self) -> WallTime {
   claim @readings.any(reading => reading.time.start == result)
@@ -37,8 +33,8 @@ pub fn Layer.latest(self) -> Reading {
 
 // What a stretch with no reading inside it costs.
 spec fn stretch_cost(policy: Policy, minutes: Int, conditions: Conditions) -> Int {
-  min(minutes, policy.gap_limit) * rate(policy.storage.safe_days(conditions))
-    + max(minutes - policy.gap_limit, 0) * rate(policy.storage.gap_days(conditions))
+  min(minutes, policy.gap_limit) * policy.measured_rate(conditions)
+    + max(minutes - policy.gap_limit, 0) * policy.gap_rate(conditions)
 }
 
 // How many of the readings have been passed by this minute.
@@ -62,9 +58,9 @@ spec fn Layer.around(self, passed: Int) -> Conditions {
 spec fn Layer.minute_cost(self, policy: Policy, minute: Int) -> Int {
   passed = @passed(minute)
   if minute - @stretch_start(passed) < policy.gap_limit {
-    rate(policy.storage.safe_days(@around(passed)))
+    policy.measured_rate(@around(passed))
   } else {
-    rate(policy.storage.gap_days(@around(passed)))
+    policy.gap_rate(@around(passed))
   }
 }
 
@@ -87,22 +83,22 @@ pub spec fn Layer.has_life(self, policy: Policy, life: Life, now: Int) -> Bool {
     }
 }
 
-fn Policy.charge(self, life: Life, minutes: Size, conditions: Conditions) -> Life {
-  claim result.used == min(life.used + stretch_cost(self, minutes, conditions), whole_life)
+fn charge(policy: Policy, life: Life, minutes: Size, conditions: Conditions) -> Life {
+  claim result.used == min(life.used + stretch_cost(policy, minutes, conditions), whole_life)
   claim result.minutes_lasted <= life.minutes_lasted + minutes
   claim result.is_spent() or result.minutes_lasted == life.minutes_lasted + minutes
   claim if life.is_spent() { result == life }
   claim if result.is_spent() and not life.is_spent() {
     lasted = result.minutes_lasted - life.minutes_lasted
     lasted > 0
-      and life.used + stretch_cost(self, lasted - 1, conditions) < whole_life
-      and life.used + stretch_cost(self, lasted, conditions) >= whole_life
+      and life.used + stretch_cost(policy, lasted - 1, conditions) < whole_life
+      and life.used + stretch_cost(policy, lasted, conditions) >= whole_life
   }
 
-  covered = min(minutes, @gap_limit)
+  covered = min(minutes, policy.gap_limit)
   life
-    .after(covered, @storage.safe_days(conditions))
-    .after(minutes - covered, @storage.gap_days(conditions))
+    .after(covered, policy.measured_rate(conditions))
+    .after(minutes - covered, policy.gap_rate(conditions))
 }
 
 // Nobody knows when the grain changed between two readings, so the whole stretch is charged at the
@@ -121,7 +117,7 @@ pub fn Layer.life_at(self, policy: Policy, now: Int) -> Life {
 
     to = min(reading.time.end(), now)
     proof charging_keeps_up(policy, self, at, life, to - from)
-    life = policy.charge(life, to - from, before.worst_with(reading.conditions))
+    life = charge(policy, life, to - from, before.worst_with(reading.conditions))
     from = to
     before = reading.conditions
   }
@@ -130,7 +126,7 @@ pub fn Layer.life_at(self, policy: Policy, now: Int) -> Life {
     charging_keeps_up(policy, self, @readings.size, life, now - from)
   }
 
-  policy.charge(life, now - from, before)
+  charge(policy, life, now - from, before)
 }
 
 // These readings cover the earlier ones, and any that's new isn't over before `then`. So an old
@@ -173,13 +169,14 @@ pub proof fn cost_only_rises(policy: Policy, layer: Layer, sooner: Int, later: I
   }
 }
 
-// From the latest reading up to the gap limit, each minute costs what that reading's entry says.
+// From the latest reading up to the gap limit, each minute costs what the table says for that
+// reading.
 pub proof fn the_latest_reading_holds(policy: Policy, layer: Layer, minutes: Int) {
   require 0 <= minutes <= policy.gap_limit
 
   claim layer.cost_until(policy, layer.latest().time.end() + minutes)
     == layer.cost_until(policy, layer.latest().time.end())
-      + minutes * rate(policy.storage.safe_days(layer.latest().conditions))
+      + minutes * policy.measured_rate(layer.latest().conditions)
 
   minutes_add_up(policy, layer, layer.readings.size, minutes)
 }
@@ -195,8 +192,8 @@ pub proof fn no_stretch_is_undercharged(
 ) {
   require is_no_worse(actual, charged)
 
-  claim if policy.charge(life, minutes, charged) returns after {
-    after.used >= min(life.used + minutes * rate(policy.storage.safe_days(actual)), whole_life)
+  claim if charge(policy, life, minutes, charged) returns after {
+    after.used >= min(life.used + minutes * policy.measured_rate(actual), whole_life)
   }
 
   cost_covers(policy, minutes, charged, actual)
@@ -207,11 +204,9 @@ pub proof fn a_gap_costs_extra(policy: Policy, life: Life, minutes: Size, condit
   require minutes > policy.gap_limit and policy.storage.falls_at_each_step()
   require policy.storage.safe_days(conditions) > policy.storage.shortest_life()
 
-  claim if policy.charge(life, minutes, conditions) returns after {
-    after.is_spent()
-      or after.used > life.used + minutes * rate(policy.storage.safe_days(conditions))
+  claim if charge(policy, life, minutes, conditions) returns after {
+    after.is_spent() or after.used > life.used + minutes * policy.measured_rate(conditions)
   }
 
-  gaps_never_last_longer(policy.storage, conditions)
-  shorter_lives_go_faster(policy.storage.gap_days(conditions), policy.storage.safe_days(conditions))
+  gaps_never_cost_less(policy, conditions)
 }

@@ -8,10 +8,13 @@ pub const minutes_per_day = 24 * 60
 // A share of a life, out of `whole_life`.
 pub type Share = Int where 0 <= it <= whole_life
 
+// The share that one minute uses. It's never less than for the longest entry that a table can have.
+pub type Rate = Share where it >= whole_life / (100_000 * minutes_per_day)
+
 pub fn in_minutes(days: SafeDays) -> Int { days.units * (minutes_per_day / 10) }
 
-// The share that one minute uses, in conditions that allow this many days.
-pub fn rate(days: SafeDays) -> Share {
+// The rate in conditions that allow this many days.
+pub fn rate(days: SafeDays) -> Rate {
   // No minute is free.
   claim result > 0
 
@@ -28,34 +31,31 @@ pub fn Life.new() -> Life { Life { used: 0, minutes_lasted: 0 } }
 
 pub fn Life.is_spent(self) -> Bool { @used == whole_life }
 
-// How long the rest of this life lasts, in conditions that allow this many days.
-pub fn Life.minutes_left(self, days: SafeDays) -> Size {
+// How long the rest of this life lasts at this rate.
+pub fn Life.minutes_left(self, pace: Rate) -> Size {
   claim (result == 0) == @is_spent()
 
   // The life runs out during the last of those minutes.
-  claim @used + (result - 1) * rate(days) < whole_life <= @used + result * rate(days)
+  claim @used + (result - 1) * pace < whole_life <= @used + result * pace
 
-  // No forecast is longer than the table allows for fresh grain.
-  claim result <= in_minutes(days)
-
-  (whole_life - @used).ceil_div(rate(days))
+  (whole_life - @used).ceil_div(pace)
 }
 
-// The life after some more minutes in conditions that allow this many days.
-pub fn Life.after(self, minutes: Size, days: SafeDays) -> Life {
-  claim result.used == min(@used + minutes * rate(days), whole_life)
-  claim result.minutes_lasted == @minutes_lasted + min(minutes, @minutes_left(days))
+// The life after some more minutes at this rate.
+pub fn Life.after(self, minutes: Size, pace: Rate) -> Life {
+  claim result.used == min(@used + minutes * pace, whole_life)
+  claim result.minutes_lasted == @minutes_lasted + min(minutes, @minutes_left(pace))
 
   // Life that's been used stays used, and any time at all costs something until it's spent.
   claim result.used >= @used
   claim if minutes > 0 { result.used > @used or result.is_spent() }
 
-  left = @minutes_left(days)
+  left = @minutes_left(pace)
   if minutes >= left {
     return Life { used: whole_life, minutes_lasted: @minutes_lasted + left }
   }
 
-  Life { used: @used + minutes * rate(days), minutes_lasted: @minutes_lasted + minutes }
+  Life { used: @used + minutes * pace, minutes_lasted: @minutes_lasted + minutes }
 }
 
 pub proof fn shorter_lives_go_faster(shorter: SafeDays, longer: SafeDays) {
@@ -68,14 +68,17 @@ pub proof fn shorter_lives_go_faster(shorter: SafeDays, longer: SafeDays) {
 }
 
 // Rounding takes no minute from the table's days, and adds none.
-pub proof fn fresh_grain_lasts_its_days(days: SafeDays) {
-  claim Life.new().minutes_left(days) == in_minutes(days)
+pub proof fn fresh_grain_lasts_its_days(life: Life, days: SafeDays) {
+  claim Life.new().minutes_left(rate(days)) == in_minutes(days)
+
+  // No forecast is longer than the table allows for fresh grain.
+  claim life.minutes_left(rate(days)) <= in_minutes(days)
 }
 
 // Ten days in conditions that allow forty use a quarter. This is worded without `rate` or
 // `in_minutes`, so that a slip in one of those can't hide. Rounding adds under one unit a minute.
 pub proof fn a_stretch_uses_its_share(life: Life, minutes: Size, days: SafeDays) {
-  claim if life.after(minutes, days) returns after {
+  claim if life.after(minutes, rate(days)) returns after {
     allowed = days.units * 24 * 60 / 10
     spent = after.used - life.used
     (after.is_spent() or spent * allowed >= minutes * whole_life)

@@ -2,7 +2,8 @@
 import unicode
 import ./cells { Row, plain, read_rows }
 import ./conditions { Conditions, Temperature, is_no_worse }
-import ./layer { Layer, Policy, Reading, times_rise, used_life_stays_used }
+import ./layer { Layer, Reading, times_rise, used_life_stays_used }
+import ./policy { Policy }
 import ./wall_time { Stamp, WallTime }
 
 part proofs/logbook

@@ -7,9 +7,9 @@ import system
 import zone
 import ./assessment { assess }
 import ./cells { BadInput }
-import ./layer { Policy }
 import ./life { minutes_per_day }
 import ./logbook { Logbook }
+import ./policy { Policy }
 import ./report
 import ./table_file
 import ./wall_time { WallTime }

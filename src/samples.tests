@@ -1,7 +1,8 @@
 // Data that the tests of several modules share.
 import ./conditions { Conditions, Moisture, Temperature }
-import ./layer { Layer, Policy, Reading }
+import ./layer { Layer, Reading }
 import ./life { minutes_per_day }
+import ./policy { Policy }
 import ./storage_table { StorageTable }
 import ./wall_time { Stamp }
 

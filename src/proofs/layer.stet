@@ -12,9 +12,7 @@ proof fn cost_grows(
 
   claim 0 <= stretch_cost(policy, shorter, mild) <= stretch_cost(policy, longer, harsh)
 
-  worse_grain_never_lasts_longer(policy.storage, mild, harsh)
-  shorter_lives_go_faster(policy.storage.safe_days(harsh), policy.storage.safe_days(mild))
-  shorter_lives_go_faster(policy.storage.gap_days(harsh), policy.storage.gap_days(mild))
+  worse_grain_never_costs_less(policy, mild, harsh)
 }
 
 pub proof fn times_rise(readings: [Reading]) {
@@ -25,7 +23,7 @@ pub proof fn times_rise(readings: [Reading]) {
   }
 }
 
-// The minutes at the start of a stretch cost what `Policy.charge` takes for them.
+// The minutes at the start of a stretch cost what `charge` takes for them.
 proof fn minutes_add_up(policy: Policy, layer: Layer, passed: Int, minutes: Int) {
   require 0 <= passed <= layer.readings.size and minutes >= 0
   require passed == layer.readings.size
@@ -49,12 +47,12 @@ proof fn charging_keeps_up(policy: Policy, layer: Layer, passed: Int, life: Life
     or layer.stretch_start(passed) + minutes <= layer.readings[passed].time.end()
   require layer.has_life(policy, life, layer.stretch_start(passed))
 
-  claim if policy.charge(life, minutes, layer.around(passed)) returns after {
+  claim if charge(policy, life, minutes, layer.around(passed)) returns after {
     layer.has_life(policy, after, layer.stretch_start(passed) + minutes)
   }
 
   minutes_add_up(policy, layer, passed, minutes)
-  if policy.charge(life, minutes, layer.around(passed)) returns after
+  if charge(policy, life, minutes, layer.around(passed)) returns after
       and after.is_spent()
       and not life.is_spent() {
     lasted = after.minutes_lasted - life.minutes_lasted
@@ -92,19 +90,16 @@ proof fn the_past_costs_no_less(
     the_past_costs_no_less(policy, earlier, later, then, minute)
     stretches_only_widen(earlier, later, then, minute)
     (mild, harsh) = (earlier.around(earlier.passed(minute)), later.around(later.passed(minute)))
-    worse_grain_never_lasts_longer(policy.storage, mild, harsh)
-    gaps_never_last_longer(policy.storage, harsh)
-    shorter_lives_go_faster(policy.storage.safe_days(harsh), policy.storage.safe_days(mild))
-    shorter_lives_go_faster(policy.storage.gap_days(harsh), policy.storage.gap_days(mild))
-    shorter_lives_go_faster(policy.storage.gap_days(harsh), policy.storage.safe_days(harsh))
+    worse_grain_never_costs_less(policy, mild, harsh)
+    gaps_never_cost_less(policy, harsh)
   }
 }
 
 proof fn cost_covers(policy: Policy, minutes: Size, charged: Conditions, actual: Conditions) {
   require is_no_worse(actual, charged)
 
-  claim stretch_cost(policy, minutes, charged) >= minutes * rate(policy.storage.safe_days(actual))
+  claim stretch_cost(policy, minutes, charged) >= minutes * policy.measured_rate(actual)
 
   cost_grows(policy, minutes, actual, minutes, charged)
-  gaps_never_last_longer(policy.storage, actual)
+  gaps_never_cost_less(policy, actual)
 }
