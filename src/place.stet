@@ -22,6 +22,9 @@ pub fn Place.among<T: Decimal>(headings: [T], figure: T) -> Place {
   if past < span { Place { index: below, past, span } } else { Place { index: headings.size } }
 }
 
+// The same weights, one heading further on.
+pub fn Place.moved_on(self) -> Place { Place { ..self, index: @index + 1 } }
+
 // Weights the rates at this place's heading and at the next by nearness, and rounds up.
 pub fn Place.mix(self, here: Rate, next: Rate) -> Rate {
   Int((here * (@span - @past) + next * @past + @span - 1) / @span)

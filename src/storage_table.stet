@@ -123,13 +123,13 @@ fn StorageTable.column_for(self, moisture: Moisture) -> Size {
   @moistures.find_where(heading => heading >= moisture) else @moistures.size
 }
 
-fn StorageTable.has_entry(self, row: Size, column: Size) -> Bool {
+pub fn StorageTable.has_entry(self, row: Size, column: Size) -> Bool {
   row < @temperatures.size and column < @moistures.size
 }
 
 // Past the warm or the wet edge, the nearest entry would be too generous by an unknown amount, so
 // this takes the worst that the table has.
-fn StorageTable.entry(self, row: Size, column: Size) -> SafeDays {
+pub fn StorageTable.entry(self, row: Size, column: Size) -> SafeDays {
   if @has_entry(row, column) { @days[row][column] } else { @shortest_life() }
 }
 
