@@ -11,6 +11,7 @@ part proofs/assessment
 // Only `assess` makes one, so a report can't be built from some other list of layers.
 pub type Assessment {
   pub readonly now: WallTime,
+  pub readonly is_interpolated: Bool,
   pub readonly outlooks: Outlooks,
   pub readonly warnings: List<Warning>,
 }
@@ -23,6 +24,7 @@ pub fn assess(policy: Policy, book: Logbook, now: WallTime) -> Assessment? {
   // There's one outlook for each layer that has a row by then, and it's worked out from those rows.
   claim if result is some(found) {
     found.now == now
+      and found.is_interpolated == policy.is_interpolated
       and found.outlooks.size == book.by_layer.values().count(entries => entries.has_started(now))
       and every _, entries in book.by_layer {
         if entries.has_started(now) {
@@ -56,7 +58,12 @@ pub fn assess(policy: Policy, book: Logbook, now: WallTime) -> Assessment? {
     warnings.other_warnings_hide_no_gap(about_readings, about_gaps, one.layer, policy, now)
   }
 
-  Assessment { now, outlooks, warnings: about_readings + about_gaps }
+  Assessment {
+    now,
+    is_interpolated: policy.is_interpolated,
+    outlooks,
+    warnings: about_readings + about_gaps,
+  }
 }
 
 // The layer that the bin is judged by.

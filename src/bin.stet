@@ -5,7 +5,8 @@ import ./policy { Policy }
 import ./wall_time { WallTime }
 
 // `runs_out` is on the same scale as a WallTime, but a forecast can be past the calendar's end.
-pub data Outlook { layer: Layer, life: Life, minutes_left: Size, runs_out: Int }
+// `safe_minutes` is how long fresh grain would last at the latest reading.
+pub data Outlook { layer: Layer, life: Life, minutes_left: Size, runs_out: Int, safe_minutes: Size }
 
 // A spent layer has already run out, and any other does so when its forecast ends.
 pub spec fn Outlook.is_as_of(self, now: WallTime) -> Bool {
@@ -34,20 +35,22 @@ pub fn outlook(policy: Policy, take layer: Layer, now: WallTime) -> Outlook {
   claim forecast_cost(policy, result.layer, now, result.runs_out - 1) < whole_life
   claim forecast_cost(policy, result.layer, now, result.runs_out) >= whole_life
 
+  claim result.safe_minutes
+    == Life.new().minutes_left(policy.measured_rate(result.layer.latest().conditions))
+
   life = layer.life_at(policy, now)
 
   // If the latest reading is at the end of today, the rest of today is charged before it takes
   // over.
   latest = layer.latest()
   ahead = if latest.time.end() > now { layer.life_at(policy, latest.time.end()) } else { life }
-  runs_out = layer.start()
-    + ahead.minutes_lasted
-    + ahead.minutes_left(policy.measured_rate(latest.conditions))
+  pace = policy.measured_rate(latest.conditions)
+  runs_out = layer.start() + ahead.minutes_lasted + ahead.minutes_left(pace)
   proof cost_only_rises(policy, layer, min(runs_out, now), now)
   proof cost_only_rises(policy, layer, now, max(runs_out - 1, now))
   proof cost_only_rises(policy, layer, now, max(latest.time.end(), now))
   minutes_left = if life.is_spent() { 0 } else { runs_out - now }
-  Outlook { layer, life, minutes_left, runs_out }
+  Outlook { layer, life, minutes_left, runs_out, safe_minutes: Life.new().minutes_left(pace) }
 }
 
 // With no new reading, the run-out date doesn't move overnight, or at all until there's a gap.

@@ -21,6 +21,7 @@ data Options {
   storage: cli.File,
   as_of: Text?,           // report on this time instead of now, as 2026-10-31 or "2026-10-31 14:30"
   max_gap: GapDays = 14,  // how many days a reading is good for, before the log has a gap
+  interpolate: Bool,      // blend the table's entries around a reading, instead of rounding it up
 }
 
 type Logs = List<cli.File> where it.size > 0
@@ -60,6 +61,7 @@ fn report_time(as_of: Text?) -> WallTime {
 
 fn run(options: Options) -> Exit {
   claim before assess(policy, _, _) { policy.gap_limit == options.max_gap * 24 * 60 }
+  claim before assess(policy, _, _) { policy.is_interpolated == options.interpolate }
   claim before assess(_, _, moment) {
     any report_time(as_of) returned chosen { as_of == options.as_of and chosen == moment }
   }
@@ -80,6 +82,7 @@ fn run(options: Options) -> Exit {
   policy = Policy {
     storage: read_file(options.storage, text => table_file.parse(text)),
     gap_limit: Int(options.max_gap) * minutes_per_day,
+    is_interpolated: options.interpolate,
   }
 
   var book = Logbook.new()

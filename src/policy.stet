@@ -1,17 +1,30 @@
 // How fast grain uses up its life, while its readings are recent and while they aren't.
+import ./blend
 import ./conditions { Conditions, is_no_worse }
 import ./life { Rate, rate, shorter_lives_go_faster }
-import ./storage_table { StorageTable, gaps_never_last_longer, worse_grain_never_lasts_longer }
+import ./storage_table {
+  GapCharge, StorageTable, gaps_never_last_longer, worse_grain_never_lasts_longer,
+}
 
 // How time is charged. A reading is good for `gap_limit` minutes, and the rest of the wait for the
-// next one is a gap.
-pub data Policy { storage: StorageTable, gap_limit: Size }
+// next one is a gap. Grain between the entries is rounded up to one, unless they're interpolated.
+pub data Policy { storage: StorageTable, gap_limit: Size, is_interpolated: Bool = false }
 
 pub fn Policy.measured_rate(self, conditions: Conditions) -> Rate {
+  if @is_interpolated { return blend.measured_rate(@storage, conditions) }
   rate(@storage.safe_days(conditions))
 }
 
-pub fn Policy.gap_rate(self, conditions: Conditions) -> Rate { rate(@storage.gap_days(conditions)) }
+pub fn Policy.gap_rate(self, conditions: Conditions) -> Rate {
+  if @is_interpolated { return blend.gap_rate(@storage, conditions) }
+  rate(@storage.gap_days(conditions))
+}
+
+// Says what `gap_rate` goes by, for a warning to name.
+pub fn Policy.gap_charge(self, conditions: Conditions) -> GapCharge {
+  if @is_interpolated { return blend.gap_charge(@storage, conditions) }
+  @storage.gap_charge(conditions)
+}
 
 pub proof fn worse_grain_never_costs_less(policy: Policy, mild: Conditions, harsh: Conditions) {
   require is_no_worse(mild, harsh)

@@ -13,32 +13,39 @@ type Percent = Decimal(1)
 
 pub fn text(found: Assessment) -> Text {
   // Every warning is printed, however many there are.
-  claim result.bytes.ends_with(found.warnings.flat_map(warning => warning_line(warning).bytes))
+  claim result.bytes.ends_with(
+    found.warnings.flat_map(warning => warning_line(warning, found.is_interpolated).bytes)
+  )
 
-  var out = "Safe storage life as of {wall_time.show(found.now)}\n\n"
-  out.add("{layer_table(found.outlooks)}\n{verdict(found.worst())}\n")
+  method = if found.is_interpolated { " (interpolated)" } else { "" }
+  var out = "Safe storage life as of {wall_time.show(found.now)}{method}\n\n"
+  out.add("{layer_table(found.outlooks, found.is_interpolated)}\n{verdict(found.worst())}\n")
   if not found.warnings.is_empty() { out.add("\nWarnings\n") }
   spec above = out
   for at, warning in found.warnings {
     invariant out.bytes
-      == above.bytes + found.warnings[..at].flat_map(one => warning_line(one).bytes)
+      == above.bytes
+        + found.warnings[..at].flat_map(one => warning_line(one, found.is_interpolated).bytes)
 
-    out.add(warning_line(warning))
+    out.add(warning_line(warning, found.is_interpolated))
   }
 
   out
 }
 
-fn warning_line(warning: Warning) -> Text {
+fn warning_line(warning: Warning, is_interpolated: Bool) -> Text {
   // `text`'s claim leans on this function, so it would hold even if a warning came out blank.
   claim result.bytes.starts_with("- ") and result.bytes.ends_with("\n")
 
-  "- {printf.replace_control_chars(warning.layer)}: {describe(warning.concern)}\n"
+  "- {printf.replace_control_chars(warning.layer)}: {describe(warning.concern, is_interpolated)}\n"
 }
 
-fn layer_table(outlooks: Outlooks) -> Text {
+// Only an interpolated report has this column.
+const safe_days_column = 6
+
+fn layer_table(outlooks: Outlooks, is_interpolated: Bool) -> Text {
   var rows: List<List<Text>> = [
-    ["Layer", "Life used", "Days left", "Runs out", "Temp", "Moisture", "Last read"],
+    ["Layer", "Life used", "Days left", "Runs out", "Temp", "Moisture", "Safe days", "Last read"],
   ]
   for outlook in outlooks {
     latest = outlook.layer.latest()
@@ -49,11 +56,27 @@ fn layer_table(outlooks: Outlooks) -> Text {
       end_date(outlook),
       plain(latest.conditions.temperature),
       "{plain(latest.conditions.moisture)}%",
+      days_text(outlook.safe_minutes),
       wall_time.show(latest.time.start),
     ])
   }
 
-  unicode.format_table(rows, [:left, :right, :right, :left, :right, :right, :left])
+  var alignments: List<unicode.Align> = [
+    :left,
+    :right,
+    :right,
+    :left,
+    :right,
+    :right,
+    :right,
+    :left,
+  ]
+  if not is_interpolated {
+    for edit row in rows { _ = row.remove(safe_days_column) }
+    _ = alignments.remove(safe_days_column)
+  }
+
+  unicode.format_table(rows, alignments)
 }
 
 fn verdict(worst: Outlook) -> Text {
@@ -66,11 +89,12 @@ fn verdict(worst: Outlook) -> Text {
   }
 }
 
-fn describe(concern: Concern) -> Text {
+fn describe(concern: Concern, is_interpolated: Bool) -> Text {
   match concern {
     :beyond_table(edge, seen) => {
       charge = if edge.is_above {
-        "Charged at the table's shortest life. The REAL LOSS MAY BE FASTER."
+        how = if is_interpolated { "toward" } else { "at" }
+        "Charged {how} the table's shortest life. The REAL LOSS MAY BE FASTER."
       } else {
         "Charged as if at the table's edge."
       }

@@ -148,7 +148,7 @@ pub spec fn points_out_gaps(found: [Warning], layer: Layer, policy: Policy, now:
     layer: layer.name,
     concern: :overdue(
       Gap { from: last.time, to: Stamp { start: now } },
-      policy.storage.gap_charge(last.conditions),
+      policy.gap_charge(last.conditions),
     ),
   })) and points_out_past_gaps(found, layer, policy)
 }
@@ -156,7 +156,7 @@ pub spec fn points_out_gaps(found: [Warning], layer: Layer, policy: Policy, now:
 spec fn points_out_past_gaps(found: [Warning], layer: Layer, policy: Policy) -> Bool {
   every i in 1..layer.readings.size {
     (from, to) = (layer.readings[i - 1], layer.readings[i])
-    charge = policy.storage.gap_charge(from.conditions.worst_with(to.conditions))
+    charge = policy.gap_charge(from.conditions.worst_with(to.conditions))
     if to.time.end() - from.time.end() > policy.gap_limit {
       found.has(Warning {
         layer: layer.name,
@@ -217,7 +217,7 @@ fn about_layer(layer: Layer, bin_start: WallTime, policy: Policy, now: WallTime)
   found.append(about_past_gaps(layer, policy))
 
   if gap_between(layer.latest().time, Stamp { start: now }, policy.gap_limit) is some(gap) {
-    charge = policy.storage.gap_charge(layer.latest().conditions)
+    charge = policy.gap_charge(layer.latest().conditions)
     found.push(Warning { layer: layer.name, concern: :overdue(gap, charge) })
   }
 
@@ -235,7 +235,7 @@ fn about_past_gaps(layer: Layer, policy: Policy) -> List<Warning> {
   for i in 1..layer.readings.size {
     (from, to) = (layer.readings[i - 1], layer.readings[i])
     if gap_between(from.time, to.time, policy.gap_limit) is some(gap) {
-      charge = policy.storage.gap_charge(from.conditions.worst_with(to.conditions))
+      charge = policy.gap_charge(from.conditions.worst_with(to.conditions))
       found.push(Warning { layer: layer.name, concern: :gap(gap, charge) })
     }
   }
