@@ -2,7 +2,7 @@
 import time
 import server/scenarios { CommandResult, move_clock, run_command, start_command, write_file }
 import ./farms
-import ./model { Entry, Farm, Grid, day }
+import ./model { Entry, Expected, Farm, Grid, day }
 import ./samples { sample_table_text }
 
 const header = "time,layer,temperature,moisture\n"
@@ -191,7 +191,7 @@ test "a late layer and a mistyped year are pointed out" with scenarios {
 // Runs the command on files that hold this farm, and compares all that it prints with the model.
 fn expect_the_models_report(farm: Farm, files: Str) {
   now = model.moment(farm.now)
-  result = run_command("{files} --as-of '{now}' --max-gap {farm.gap_days}")
+  result = run_command("{files} {farm.options()}")
   expected = farm.expected() else {
     expect result == refused("the logs have no readings up to {now}")
     return
@@ -216,7 +216,10 @@ test "any farm's report matches the model, however its logs are split" (seed: u6
 
 // A generator that only made spent bins, say, would leave the test above with little to find.
 test "the made-up farms reach every kind of verdict and warning" {
-  reports = List.filled_by(60, i => farms.farm(u64(i))).filter_map(farm => farm.expected())
+  is_interpolated = each(false, true)
+  reports = List
+    .filled_by(60, i => Farm { ..farms.farm(u64(i)), is_interpolated })
+    .filter_map(farm => farm.expected())
   kinds = [
     "SPENT",
     "days left if",
@@ -302,7 +305,7 @@ test "no new reading lowers the share that was reported, even on the same day" (
 // Each layer's share in the report on this farm, by its name, and the exit code.
 fn shares_of(farm: Farm) -> (Map<Text, F64>, Int) {
   write_file("log", header + farm.entries.map(entry => entry.row()).join(""))
-  result = run_command("-t table log --as-of '{model.moment(farm.now)}' --max-gap {farm.gap_days}")
+  result = run_command("-t table log {farm.options()}")
   var shares = Map<Text, F64>()
   for line in result.stdout.lines() {
     if line.words().list() is [name, used, ..] and used.strip_suffix("%") is some(number) {
@@ -315,7 +318,7 @@ fn shares_of(farm: Farm) -> (Map<Text, F64>, Int) {
 
 test "no row that's taken after a report gives life back, with its time or without" (seed: u64)
     with scenarios {
-  farm = farms.farm(seed)
+  farm = Farm { ..farms.farm(seed), is_interpolated: each(false, true) }
   with_log("", () => {
     write_file("table", farms.table_text(farm.grid, seed))
     (earlier, earlier_code) = shares_of(farm)
@@ -745,4 +748,77 @@ test "--interpolate imagines no more columns for a table that has only one" with
         """,
     }
   })
+}
+
+// Writes this farm's files, and returns its report with the columns one space apart.
+fn report_of(farm: Farm) -> Expected {
+  write_file("table", farms.table_text(farm.grid, 0))
+  write_file("log", header + farm.entries.map(entry => entry.row()).join(""))
+  result = run_command("-t table log {farm.options()}")
+  Expected {
+    exit_code: result.exit_code,
+    lines: result.stdout.lines().map(line => line.words().list().join(" ")),
+  }
+}
+
+// An exact blend can end a hair past a minute, which rounding against the grain may take away. Only
+// then do the model's two reports differ.
+test "any farm's interpolated report matches the model" (seed: u64) with scenarios {
+  farm = Farm { ..farms.farm(seed), is_interpolated: true }
+  with_log("", () => {
+    found = report_of(farm)
+    (some(exact), some(rounded)) = (farm.expected(), farm.expected_at_worst()) else {
+      expect found == Expected { exit_code: 2, lines: [] }
+      return
+    }
+
+    if exact == rounded { expect found == exact }
+    expect found.exit_code == exact.exit_code or found.exit_code == rounded.exit_code
+    expect found.lines.size == exact.lines.size
+    for i, line in found.lines { expect line == exact.lines[i] or line == rounded.lines[i] }
+  })
+}
+
+data Figures { used: F64, days_left: F64 }
+
+// What the report on this farm shows for each layer, in order.
+fn figures_of(farm: Farm) -> List<Figures> {
+  report_of(farm).lines.filter_map(line => {
+    [_, share, left, ..] = line.words().list() else return none
+    used = try (try share.strip_suffix("%")).to_float()
+    days_left = match left {
+      "spent" => -1.0
+      "<0.1" => 0.0
+      else => left.to_float() else panic("that's a number of days")
+    }
+
+    Figures { used, days_left }
+  })
+}
+
+fn expect_no_worse(better: [Figures], worse: [Figures]) {
+  expect better.size == worse.size
+  for i, one in better {
+    expect one.used <= worse[i].used and one.days_left >= worse[i].days_left
+  }
+}
+
+test "--interpolate never shows more used or fewer days left" (seed: u64) with scenarios {
+  farm = farms.farm(seed)
+  with_log("", () => {
+    expect_no_worse(figures_of(Farm { ..farm, is_interpolated: true }), figures_of(farm))
+  })
+}
+
+test "with --interpolate, a warmer or wetter log never gets more days" (
+  seed: u64,
+  warmer: Step,
+  wetter: Step,
+) with scenarios {
+  mild = Farm { ..farms.farm(seed), is_interpolated: true }
+  entries = mild.entries.map(entry => {
+    Entry { ..entry, temperature: entry.temperature + warmer, moisture: entry.moisture + wetter }
+  })
+
+  with_log("", () => expect_no_worse(figures_of(mild), figures_of(Farm { ..mild, entries })))
 }

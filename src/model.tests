@@ -6,20 +6,32 @@ pub const day = 1440
 
 // A life is `whole` units, and a minute uses `whole_tenths / days` of them, so each entry of a
 // table has to divide `whole_tenths`. Over the longest life, the program's rounding comes to less
-// than one unit, so the two have to agree exactly.
+// than one unit, so the two have to agree exactly. A blend divides each unit further, by `parts`.
 pub const whole_tenths = 9_000_000
-const whole = whole_tenths * day / 10
+const whole_units = whole_tenths * day / 10
 
 // The headings rise.
 pub data Grid { temperatures: List<Int>, moistures: List<Int>, days: List<List<Int>> }
 
 // With a date alone, `minute` is the first of its day.
 pub data Entry { layer: Text, minute: Int, is_date_alone: Bool, temperature: Int, moisture: Int }
-pub data Farm { grid: Grid, entries: List<Entry>, now: Int, gap_days: Int }
+
+pub data Farm {
+  grid: Grid,
+  entries: List<Entry>,
+  now: Int,
+  gap_days: Int,
+  is_interpolated: Bool = false,
+}
 
 pub fn Entry.row(self) -> Text {
   written = if @is_date_alone { date(@minute) } else { date_and_time(@minute) }
   "{written},{@layer},{number(@temperature)},{number(@moisture)}\n"
+}
+
+pub fn Farm.options(self) -> Text {
+  method = if @is_interpolated { " --interpolate" } else { "" }
+  "--as-of '{moment(@now)}' --max-gap {@gap_days}{method}"
 }
 
 pub fn start_of_day(minute: Int) -> Int { minute - minute.floor_mod(day) }
@@ -57,10 +69,68 @@ fn Grid.listed_days(self, entries: [Entry], steps: Int) -> Int? {
   if row < @temperatures.size and column < @moistures.size { @days[row][column] } else { none }
 }
 
-// What a minute uses.
-fn Grid.loss(self, entries: [Entry], steps: Int) -> Int {
-  whole_tenths / (@listed_days(entries, steps) else least(@days.map(cells => least(cells))))
+// The weights of these headings add up to this, which every step between them divides.
+fn total_weight(headings: [Int]) -> Int {
+  var product = 1
+  for i in 1..headings.size { product *= headings[i] - headings[i - 1] }
+  product
 }
+
+// The weight of each heading and of one more that's imagined, which falls away to either side.
+fn weights(headings: [Int], figure: Int) -> List<Int> {
+  if headings is [only] {
+    return if figure > only { [0, 1] } else { [1, 0] }
+  }
+
+  last = headings.size - 1
+  marks = headings + [2 * headings[last] - headings[last - 1]]
+  at = figure.clamp(least(marks), most(marks))
+  List.filled_by(marks.size, i => {
+    if at == marks[i] { return total_weight(headings) }
+    reach = (marks[if at < marks[i] { i - 1 } else { i + 1 }] - marks[i]).abs()
+    max(reach - (at - marks[i]).abs(), 0) * total_weight(headings) / reach
+  })
+}
+
+fn Farm.parts(self) -> Int {
+  if @is_interpolated {
+    total_weight(@grid.temperatures) * total_weight(@grid.moistures)
+  } else {
+    1
+  }
+}
+
+// An entry's days, or none if it's off the table, and its weight out of `parts`.
+data Ingredient { days: Int?, weight: Int }
+
+// What has any weight for the worst of these entries, read this many steps warmer and wetter.
+fn Farm.ingredients(self, entries: [Entry], steps: Int) -> List<Ingredient> {
+  if not @is_interpolated {
+    return [Ingredient { days: @grid.listed_days(entries, steps), weight: 1 }]
+  }
+
+  var found = List<Ingredient>()
+  for row, down in weights(@grid.temperatures, most(entries.map(entry => entry.temperature))) {
+    for column, across in weights(@grid.moistures, most(entries.map(entry => entry.moisture))) {
+      is_listed = row + steps < @grid.temperatures.size and column + steps < @grid.moistures.size
+      found.push(Ingredient {
+        days: if is_listed { @grid.days[row + steps][column + steps] } else { none },
+        weight: down * across,
+      })
+    }
+  }
+
+  found.filter(one => one.weight > 0)
+}
+
+// What a minute uses.
+fn Farm.loss(self, entries: [Entry], steps: Int) -> i128 {
+  shortest = least(@grid.days.map(cells => least(cells)))
+  @ingredients(entries, steps)
+    .sum(one => i128(one.weight) * (whole_tenths / (one.days else shortest)))
+}
+
+fn minutes_to_use(units: i128, loss: i128) -> Int { Int((units + loss - 1) / loss) }
 
 // A layer's name, and its entries up to the report's time and after it.
 data Layer { name: Text, counted: List<Entry>, later: List<Entry> }
@@ -101,7 +171,7 @@ fn Layer.readings(self) -> List<Reading> {
 
 data Forecast { name: Text, row: Text, end: Int, is_spent: Bool }
 
-fn Farm.forecast(self, layer: Layer) -> Forecast {
+fn Farm.forecast(self, layer: Layer, whole: i128) -> Forecast {
   readings = layer.readings()
   (start, latest) = (readings[0].shown, readings[readings.size - 1])
   times = readings.map(reading => reading.minute)
@@ -112,7 +182,7 @@ fn Farm.forecast(self, layer: Layer) -> Forecast {
 
   // The loss can only change at one of these minutes.
   changes = (times + times.map(minute => min(minute + limit, horizon)) + [start, @now]).sorted()
-  var used = 0, used_by_now = 0, spent_at: Int? = none
+  var used: i128 = 0, used_by_now: i128 = 0, spent_at: Int? = none
   for i in 1..changes.size {
     minute = changes[i - 1]
     passed = times.count(other => other <= minute)
@@ -120,30 +190,39 @@ fn Farm.forecast(self, layer: Layer) -> Forecast {
       reading => reading.entries
     )
     is_overdue = passed > 0 and minute - times[passed - 1] >= limit
-    loss = @grid.loss(around, if is_overdue { 1 } else { 0 })
+    loss = @loss(around, if is_overdue { 1 } else { 0 })
     total = used + loss * (changes[i] - minute)
-    if used < whole <= total { spent_at = minute + (whole - used).ceil_div(loss) }
+    if used < whole <= total { spent_at = minute + minutes_to_use(whole - used, loss) }
     used = total
     if changes[i] <= @now { used_by_now = used }
   }
 
-  end = spent_at else (horizon + (whole - used).ceil_div(@grid.loss(latest.entries, 0)))
+  end = spent_at else (horizon + minutes_to_use(whole - used, @loss(latest.entries, 0)))
   is_spent = used_by_now >= whole
-  share = tenths(min((used_by_now * 1000 + whole / 2) / whole, 999))
-  cells: List<Text> = [
+  share = tenths(Int(min((used_by_now * 1000 + whole / 2) / whole, 999)))
+  var cells: List<Text> = [
     layer.name,
     if is_spent { "100.0% spent" } else { "{share}% {days(end - @now)}" },
     date(end),
     number(most(latest.entries.map(entry => entry.temperature))),
     "{number(most(latest.entries.map(entry => entry.moisture)))}%",
-    moment(latest.shown),
   ]
 
+  if @is_interpolated {
+    cells.push(days(minutes_to_use(whole, @loss(latest.entries, 0))))
+  }
+
+  cells.push(moment(latest.shown))
   Forecast { name: layer.name, row: cells.join(" "), end, is_spent }
 }
 
 fn Farm.reading_warnings(self, layer: Layer) -> List<Text> {
-  above = "Charged at the table's shortest life. The REAL LOSS MAY BE FASTER."
+  above = if @is_interpolated {
+    "Charged toward the table's shortest life. The REAL LOSS MAY BE FASTER."
+  } else {
+    "Charged at the table's shortest life. The REAL LOSS MAY BE FASTER."
+  }
+
   below = "Charged as if at the table's edge."
   (rows, columns) = (@grid.temperatures, @grid.moistures)
   kinds = [
@@ -183,7 +262,7 @@ fn Farm.gap_warnings(self, layer: Layer) -> List<Text> {
     to = readings.get(i + 1) else Reading { shown: @now, minute: @now, entries: [] }
     wait = to.minute - from.minute
     if wait <= limit { continue }
-    charge = if @grid.listed_days(from.entries + to.entries, 1) is none {
+    charge = if @ingredients(from.entries + to.entries, 1).all(one => one.days is none) {
       "The overdue time is charged at the table's shortest life."
     } else {
       "The overdue time is charged one step warmer and wetter."
@@ -206,9 +285,18 @@ fn Farm.gap_warnings(self, layer: Layer) -> List<Text> {
 pub data Expected { exit_code: Int, lines: List<Text> }
 
 // Returns none if there's nothing to report on.
-pub fn Farm.expected(self) -> Expected? {
+pub fn Farm.expected(self) -> Expected? { @report(i128(whole_units) * @parts()) }
+
+// The same with the most that rounding may take from the grain: 3 parts in 10^18 for each minute of
+// the longest life, which is under 1 in 2 billion. Without a blend, that's no unit at all.
+pub fn Farm.expected_at_worst(self) -> Expected? {
+  whole = i128(whole_units) * @parts()
+  @report(whole - whole / 2_000_000_000)
+}
+
+fn Farm.report(self, whole: i128) -> Expected? {
   started = @layers().filter(layer => not layer.counted.is_empty())
-  forecasts = started.map(layer => @forecast(layer))
+  forecasts = started.map(layer => @forecast(layer, whole))
   worst = try forecasts.min_by(forecast => forecast.end)
   is_spent = forecasts.any(forecast => forecast.is_spent)
   verdict = if is_spent {
@@ -217,8 +305,9 @@ pub fn Farm.expected(self) -> Expected? {
     "The bin has {days(worst.end - @now)} days left if the latest conditions hold."
   }
 
-  var lines: List<Text> = ["Safe storage life as of {moment(@now)}", ""]
-  lines.push("Layer Life used Days left Runs out Temp Moisture Last read")
+  (method, column) = if @is_interpolated { (" (interpolated)", " Safe days") } else { ("", "") }
+  var lines: List<Text> = ["Safe storage life as of {moment(@now)}{method}", ""]
+  lines.push("Layer Life used Days left Runs out Temp Moisture{column} Last read")
   lines.append(forecasts.map(forecast => forecast.row))
   lines.append(["", "{verdict} First to run out: {worst.name} ({date(worst.end)})."])
 

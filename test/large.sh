@@ -33,3 +33,19 @@ awk 'BEGIN {
 
 "$PROGRAM" --table table log --as-of 2027-01-01 > out
 grep -q '^top  *50\.0%  *365\.0 ' out
+
+# A year of hourly readings for 100 layers again, none of them on an entry. Half the layers
+# use 1/4 of 1/3650, 1/730, 1/730 and 1/365 a day, and the others 1/2 of 1/730 and of 1/365.
+awk 'BEGIN {
+  split("31 28 31 30 31 30 31 31 30 31 30 31", days)
+  print "time,layer,temperature,moisture"
+  for (month = 1; month <= 12; month++)
+    for (day = 1; day <= days[month]; day++)
+      for (hour = 0; hour < 24; hour++)
+        for (layer = 1; layer <= 100; layer++)
+          printf "2026-%02d-%02d %02d:00,L%d,%s\n", month, day, hour, layer, (layer % 2 ? "50,15" : "70,13")
+}' > log
+
+"$PROGRAM" --table table log --as-of 2027-01-01 --interpolate > out
+[ "$(grep -c ' 52\.5%  *330\.2 .* 695\.2 ' out)" = 50 ]
+[ "$(grep -c ' 75\.0%  *121\.6 .* 486\.6 ' out)" = 50 ]
