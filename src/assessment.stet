@@ -38,6 +38,7 @@ pub fn assess(policy: Policy, book: Logbook, now: WallTime) -> Assessment? {
 
   claim if result is some(found) {
     every one in found.outlooks { one == bin.outlook(policy, one.layer, now) }
+      and every one in found.outlooks { one.layer.has_life(policy, one.life, now) }
   }
 
   // The warnings go by the same table and gap limit as the charges.

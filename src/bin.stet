@@ -29,7 +29,7 @@ pub fn outlook(policy: Policy, take layer: Layer, now: WallTime) -> Outlook {
   require layer.latest().time.start <= now
 
   claim result.layer == old layer and result.life == result.layer.life_at(policy, now)
-  claim result.is_as_of(now)
+  claim result.layer.has_life(policy, result.life, now) and result.is_as_of(now)
 
   // The life runs out, or ran out, in the minute before `runs_out`.
   claim forecast_cost(policy, result.layer, now, result.runs_out - 1) < whole_life

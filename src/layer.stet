@@ -108,6 +108,7 @@ pub fn Layer.life_at(self, policy: Policy, now: Int) -> Life {
   require @latest().time.start <= now <= wall_time.calendar_end
 
   claim never panics
+  claim terminates
   claim @has_life(policy, result, now)
 
   var life = Life.new(), from: Int = @start(), before = @readings[0].conditions
@@ -151,6 +152,7 @@ pub proof fn used_life_stays_used(
   require earlier.latest().time.start <= then <= now and later.latest().time.start <= now
   require later.follows(earlier, then)
 
+  claim later.cost_until(policy, now) >= earlier.cost_until(policy, then)
   claim later.life_at(policy, now).used >= earlier.life_at(policy, then).used
   claim if earlier.life_at(policy, then).is_spent() { later.life_at(policy, now).is_spent() }
 

@@ -375,6 +375,7 @@ pub proof fn new_rows_give_no_life_back(
   require then <= now and new_rows.follows(old_rows, then)
   require old_rows.is_summed_up_by(earlier, then) and new_rows.is_summed_up_by(later, now)
 
+  claim later.cost_until(policy, now) >= earlier.cost_until(policy, then)
   claim later.life_at(policy, now).used >= earlier.life_at(policy, then).used
 
   old_readings_are_covered(old_rows, earlier, then, new_rows, later, now)

@@ -11,11 +11,15 @@ import ./storage_table {
 pub data Policy { storage: StorageTable, gap_limit: Size, is_interpolated: Bool = false }
 
 pub fn Policy.measured_rate(self, conditions: Conditions) -> Rate {
+  claim never panics
+
   if @is_interpolated { return blend.measured_rate(@storage, conditions) }
   rate(@storage.safe_days(conditions))
 }
 
 pub fn Policy.gap_rate(self, conditions: Conditions) -> Rate {
+  claim never panics
+
   if @is_interpolated { return blend.gap_rate(@storage, conditions) }
   rate(@storage.gap_days(conditions))
 }
@@ -32,6 +36,7 @@ pub proof fn worse_grain_never_costs_less(policy: Policy, mild: Conditions, hars
   claim policy.measured_rate(mild) <= policy.measured_rate(harsh)
   claim policy.gap_rate(mild) <= policy.gap_rate(harsh)
 
+  blend.worse_grain_blends_faster(policy.storage, mild, harsh)
   worse_grain_never_lasts_longer(policy.storage, mild, harsh)
   shorter_lives_go_faster(policy.storage.safe_days(harsh), policy.storage.safe_days(mild))
   shorter_lives_go_faster(policy.storage.gap_days(harsh), policy.storage.gap_days(mild))
@@ -44,6 +49,7 @@ pub proof fn gaps_never_cost_less(policy: Policy, conditions: Conditions) {
     policy.measured_rate(conditions) < policy.gap_rate(conditions)
   }
 
+  blend.gaps_blend_faster(policy.storage, conditions)
   gaps_never_last_longer(policy.storage, conditions)
   shorter_lives_go_faster(policy.storage.gap_days(conditions), policy.storage.safe_days(conditions))
 }

@@ -177,7 +177,13 @@ pub proof fn gaps_never_last_longer(storage: StorageTable, conditions: Condition
   entries_fall(storage, row, column, row + 1, column + 1)  // A gap is one step down the diagonal.
 }
 
-proof fn entries_fall(storage: StorageTable, row: Size, column: Size, warmer: Size, wetter: Size) {
+pub proof fn entries_fall(
+  storage: StorageTable,
+  row: Size,
+  column: Size,
+  warmer: Size,
+  wetter: Size,
+) {
   require row <= warmer and column <= wetter
 
   claim storage.entry(warmer, wetter) <= storage.entry(row, column)

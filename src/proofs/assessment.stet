@@ -14,10 +14,8 @@ proof fn layer_carries_on(
   require new_book.follows(old_book, then)
 
   require any _, entries in old_book.by_layer { entries.is_summed_up_by(was.layer, then) }
-  require was.layer.latest().time.start <= then and was.life == was.layer.life_at(policy, then)
-  require every one in outlooks {
-    one.layer.latest().time.start <= now and one.life == one.layer.life_at(policy, now)
-  }
+  require was.layer.has_life(policy, was.life, then)
+  require every one in outlooks { one.layer.has_life(policy, one.life, now) }
 
   require every _, entries in new_book.by_layer {
     if entries.has_started(now) {
