@@ -38,7 +38,13 @@ pub fn assess(policy: Policy, book: Logbook, now: WallTime) -> Assessment? {
 
   claim if result is some(found) {
     every one in found.outlooks { one == bin.outlook(policy, one.layer, now) }
-      and every one in found.outlooks { one.layer.has_life(policy, one.life, now) }
+      and every one in found.outlooks { one.is_charged_by(policy, now) }
+  }
+
+  // The layers and their order don't depend on how they're charged.
+  claim if result is some(found) {
+    found.outlooks.size == book.layers_at(now).size
+      and every i, one in found.outlooks { one.layer == book.layers_at(now)[i] }
   }
 
   // The warnings go by the same table and gap limit as the charges.
@@ -110,6 +116,35 @@ pub proof fn no_later_report_gives_life_back(
       }
     } by {
       layer_carries_on(policy, old_book, was, then, new_book, later.outlooks, now)
+    }
+  }
+}
+
+// Report on the same logs with and without interpolating. The layers are the same, and none has
+// used more or has fewer days left with it.
+pub proof fn interpolating_shows_no_layer_worse(
+  blended: Policy,
+  plain: Policy,
+  book: Logbook,
+  now: WallTime,
+) {
+  require blended.interpolates(plain)
+
+  claim if assess(plain, book, now) returns some(without)
+      and assess(blended, book, now) returns outcome {
+    outcome is some(found)
+      and found.outlooks.size == without.outlooks.size
+      and every i, one in found.outlooks {
+        one.layer == without.outlooks[i].layer and one.is_no_worse_than(without.outlooks[i])
+      }
+  }
+
+  if assess(plain, book, now) returns some(without)
+      and assess(blended, book, now) returns some(found) {
+    prove every i, one in found.outlooks {
+      one.layer == without.outlooks[i].layer and one.is_no_worse_than(without.outlooks[i])
+    } by {
+      bin.interpolating_takes_no_life(blended, one, plain, without.outlooks[i], now)
     }
   }
 }

@@ -1,7 +1,7 @@
 // Forecasts each layer, and judges the bin by the worst of them.
-import ./layer { Layer, cost_only_rises, the_latest_reading_holds }
+import ./layer { Layer, cost_only_rises, interpolating_costs_no_more, the_latest_reading_holds }
 import ./life { Life, whole_life }
-import ./policy { Policy }
+import ./policy { Policy, interpolating_is_no_faster }
 import ./wall_time { WallTime }
 
 // `runs_out` is on the same scale as a WallTime, but a forecast can be past the calendar's end.
@@ -25,16 +25,19 @@ spec fn forecast_cost(policy: Policy, layer: Layer, now: WallTime, minute: Int) 
     + max(minute - horizon, 0) * policy.measured_rate(layer.latest().conditions)
 }
 
+// The life is what the log has cost, and it runs out, or ran out, in the minute before `runs_out`.
+pub spec fn Outlook.is_charged_by(self, policy: Policy, now: WallTime) -> Bool {
+  @layer.has_life(policy, @life, now)
+    and forecast_cost(policy, @layer, now, @runs_out - 1) < whole_life
+    and forecast_cost(policy, @layer, now, @runs_out) >= whole_life
+}
+
 pub fn outlook(policy: Policy, take layer: Layer, now: WallTime) -> Outlook {
   require layer.latest().time.start <= now
 
   claim result.layer == old layer and result.life == result.layer.life_at(policy, now)
-  claim result.layer.has_life(policy, result.life, now) and result.is_as_of(now)
-
-  // The life runs out, or ran out, in the minute before `runs_out`.
-  claim forecast_cost(policy, result.layer, now, result.runs_out - 1) < whole_life
-  claim forecast_cost(policy, result.layer, now, result.runs_out) >= whole_life
-
+  claim result.is_as_of(now)
+  claim result.is_charged_by(policy, now)
   claim result.safe_minutes
     == Life.new().minutes_left(policy.measured_rate(result.layer.latest().conditions))
 
@@ -87,6 +90,57 @@ proof fn forecasts_agree(
     == layer.cost_until(policy, min(sooner, end)) + max(sooner - end, 0) * pace
   prove forecast_cost(policy, layer, other, later)
     == layer.cost_until(policy, min(later, end)) + max(later - end, 0) * pace
+}
+
+// It has used no more, and runs out no sooner.
+pub spec fn Outlook.is_no_worse_than(self, other: Outlook) -> Bool {
+  @life.used <= other.life.used
+    and @minutes_left >= other.minutes_left
+    and @runs_out >= other.runs_out
+}
+
+pub proof fn interpolating_takes_no_life(
+  blended: Policy,
+  one: Outlook,
+  plain: Policy,
+  other: Outlook,
+  now: WallTime,
+) {
+  require blended.interpolates(plain) and one.layer == other.layer
+  require one.is_charged_by(blended, now) and one.is_as_of(now)
+  require other.is_charged_by(plain, now) and other.is_as_of(now)
+
+  claim one.is_no_worse_than(other)
+
+  interpolating_costs_no_more(blended, plain, one.layer, now)
+  if one.runs_out < other.runs_out {
+    interpolating_forecasts_no_more(
+      blended,
+      plain,
+      one.layer,
+      now,
+      one.runs_out,
+      other.runs_out - 1,
+    )
+  }
+}
+
+proof fn interpolating_forecasts_no_more(
+  blended: Policy,
+  plain: Policy,
+  layer: Layer,
+  now: WallTime,
+  sooner: Int,
+  later: Int,
+) {
+  require blended.interpolates(plain) and sooner <= later
+
+  claim forecast_cost(blended, layer, now, sooner) <= forecast_cost(plain, layer, now, later)
+
+  horizon = max(now, layer.latest().time.end())
+  interpolating_costs_no_more(blended, plain, layer, min(sooner, horizon))
+  cost_only_rises(plain, layer, min(sooner, horizon), min(later, horizon))
+  interpolating_is_no_faster(blended, plain, layer.latest().conditions)
 }
 
 pub type Outlooks = List<Outlook> where it.size > 0

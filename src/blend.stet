@@ -164,3 +164,12 @@ pub proof fn blending_is_no_faster_than_rounding_up(storage: StorageTable, condi
   blends_rise(storage, row, column, warmer, wetter)
   blends_rise(storage, row.moved_on(), column.moved_on(), warmer.moved_on(), wetter.moved_on())
 }
+
+pub proof fn an_entry_is_not_blended(storage: StorageTable, row: Size, column: Size) {
+  require row < storage.temperatures.size and column < storage.moistures.size
+
+  claim measured_rate(storage, storage.conditions_at(row, column))
+    == rate(storage.days[row][column])
+
+  headings_rise(storage)
+}

@@ -1,7 +1,9 @@
 // Charges a layer of grain for each stretch of its log.
 import ./conditions { Conditions, is_no_worse }
 import ./life { Life, whole_life }
-import ./policy { Policy, gaps_never_cost_less, worse_grain_never_costs_less }
+import ./policy {
+  Policy, gaps_never_cost_less, interpolating_is_no_faster, worse_grain_never_costs_less,
+}
 import ./wall_time { Stamp, WallTime }
 
 part proofs/layer
@@ -168,6 +170,18 @@ pub proof fn cost_only_rises(policy: Policy, layer: Layer, sooner: Int, later: I
 
   if later > layer.start() {
     cost_only_rises(policy, layer, min(sooner, later - 1), later - 1)
+  }
+}
+
+pub proof fn interpolating_costs_no_more(blended: Policy, plain: Policy, layer: Layer, until: Int) {
+  require blended.interpolates(plain)
+
+  claim layer.cost_until(blended, until) <= layer.cost_until(plain, until)
+  decreases max(until - layer.start(), 0)
+
+  if until > layer.start() {
+    interpolating_costs_no_more(blended, plain, layer, until - 1)
+    interpolating_is_no_faster(blended, plain, layer.around(layer.passed(until - 1)))
   }
 }
 

@@ -1,7 +1,7 @@
 // How fast grain uses up its life, while its readings are recent and while they aren't.
 import ./blend
 import ./conditions { Conditions, is_no_worse }
-import ./life { Rate, rate, shorter_lives_go_faster }
+import ./life { Life, Rate, fresh_grain_lasts_its_days, rate, shorter_lives_go_faster }
 import ./storage_table {
   GapCharge, StorageTable, gaps_never_last_longer, worse_grain_never_lasts_longer,
 }
@@ -52,4 +52,50 @@ pub proof fn gaps_never_cost_less(policy: Policy, conditions: Conditions) {
   blend.gaps_blend_faster(policy.storage, conditions)
   gaps_never_last_longer(policy.storage, conditions)
   shorter_lives_go_faster(policy.storage.gap_days(conditions), policy.storage.safe_days(conditions))
+}
+
+// Whatever it has used so far, warmer or wetter grain never lasts longer, in a gap or not.
+pub proof fn worse_grain_never_gets_more_days(
+  policy: Policy,
+  life: Life,
+  mild: Conditions,
+  harsh: Conditions,
+) {
+  require is_no_worse(mild, harsh)
+
+  claim life.minutes_left(policy.measured_rate(harsh))
+    <= life.minutes_left(policy.measured_rate(mild))
+  claim life.minutes_left(policy.gap_rate(harsh)) <= life.minutes_left(policy.gap_rate(mild))
+
+  worse_grain_never_costs_less(policy, mild, harsh)
+}
+
+// Grain that's exactly on an entry gets exactly that entry's days, interpolated or not.
+pub proof fn an_entry_gives_its_days(policy: Policy, row: Size, column: Size) {
+  require row < policy.storage.temperatures.size and column < policy.storage.moistures.size
+
+  claim policy.measured_rate(policy.storage.conditions_at(row, column))
+    == rate(policy.storage.days[row][column])
+  claim Life.new().minutes_left(policy.measured_rate(policy.storage.conditions_at(row, column)))
+    == policy.storage.days[row][column].units * 24 * 60 / 10
+
+  blend.an_entry_is_not_blended(policy.storage, row, column)
+  fresh_grain_lasts_its_days(Life.new(), policy.storage.days[row][column])
+}
+
+// The two differ only in that this one interpolates.
+pub spec fn Policy.interpolates(self, plain: Policy) -> Bool {
+  @is_interpolated
+    and not plain.is_interpolated
+    and @storage == plain.storage
+    and @gap_limit == plain.gap_limit
+}
+
+pub proof fn interpolating_is_no_faster(blended: Policy, plain: Policy, conditions: Conditions) {
+  require blended.interpolates(plain)
+
+  claim blended.measured_rate(conditions) <= plain.measured_rate(conditions)
+  claim blended.gap_rate(conditions) <= plain.gap_rate(conditions)
+
+  blend.blending_is_no_faster_than_rounding_up(plain.storage, conditions)
 }

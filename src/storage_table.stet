@@ -55,6 +55,13 @@ spec fn StorageTable.rounds_up_to(self, conditions: Conditions, row: Int, column
     and (column == 0 or conditions.moisture > @moistures[column - 1])
 }
 
+// The grain that's exactly on an entry.
+pub spec fn StorageTable.conditions_at(self, row: Size, column: Size) -> Conditions {
+  require row < @temperatures.size and column < @moistures.size
+
+  Conditions { temperature: @temperatures[row], moisture: @moistures[column] }
+}
+
 spec fn StorageTable.is_exceeded_by(self, conditions: Conditions) -> Bool {
   @temperatures.all(t => t < conditions.temperature) or @moistures.all(m => m < conditions.moisture)
 }
