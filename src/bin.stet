@@ -88,6 +88,8 @@ proof fn forecasts_agree(
   // Neither report has a gap, so when it's made doesn't change the forecast.
   prove forecast_cost(policy, layer, one, sooner)
     == layer.cost_until(policy, min(sooner, end)) + max(sooner - end, 0) * pace
+
+  // The same goes for the other.
   prove forecast_cost(policy, layer, other, later)
     == layer.cost_until(policy, min(later, end)) + max(later - end, 0) * pace
 }

@@ -86,7 +86,6 @@ fn places(storage: StorageTable, conditions: Conditions) -> (Place, Place) {
   claim never panics
   claim result.0.index <= storage.temperatures.size and result.1.index <= storage.moistures.size
 
-  proof headings_rise(storage)
   (
     Place.among(storage.temperatures, conditions.temperature),
     Place.among<Percent>(storage.moistures, conditions.moisture),
@@ -129,7 +128,7 @@ pub proof fn worse_grain_blends_faster(storage: StorageTable, mild: Conditions, 
   claim measured_rate(storage, mild) <= measured_rate(storage, harsh)
   claim gap_rate(storage, mild) <= gap_rate(storage, harsh)
 
-  headings_rise(storage)
+  // Worse grain is no nearer the start of the rows, or of the columns.
   places_rise(storage.temperatures, mild.temperature, harsh.temperature)
   places_rise<Percent>(storage.moistures, mild.moisture, harsh.moisture)
   ((row, column), (warmer, wetter)) = (places(storage, mild), places(storage, harsh))

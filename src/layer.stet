@@ -159,7 +159,7 @@ pub proof fn used_life_stays_used(
   claim if earlier.life_at(policy, then).is_spent() { later.life_at(policy, now).is_spent() }
 
   the_past_costs_no_less(policy, earlier, later, then, then)
-  cost_only_rises(policy, later, then, now)
+  cost_only_rises(policy, later, then, now)  // The time since then only adds to that.
 }
 
 pub proof fn cost_only_rises(policy: Policy, layer: Layer, sooner: Int, later: Int) {

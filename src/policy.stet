@@ -1,7 +1,7 @@
 // How fast grain uses up its life, while its readings are recent and while they aren't.
 import ./blend
 import ./conditions { Conditions, is_no_worse }
-import ./life { Life, Rate, fresh_grain_lasts_its_days, rate, shorter_lives_go_faster }
+import ./life { Life, Rate, rate }
 import ./storage_table {
   GapCharge, StorageTable, gaps_never_last_longer, worse_grain_never_lasts_longer,
 }
@@ -38,8 +38,6 @@ pub proof fn worse_grain_never_costs_less(policy: Policy, mild: Conditions, hars
 
   blend.worse_grain_blends_faster(policy.storage, mild, harsh)
   worse_grain_never_lasts_longer(policy.storage, mild, harsh)
-  shorter_lives_go_faster(policy.storage.safe_days(harsh), policy.storage.safe_days(mild))
-  shorter_lives_go_faster(policy.storage.gap_days(harsh), policy.storage.gap_days(mild))
 }
 
 pub proof fn gaps_never_cost_less(policy: Policy, conditions: Conditions) {
@@ -51,7 +49,6 @@ pub proof fn gaps_never_cost_less(policy: Policy, conditions: Conditions) {
 
   blend.gaps_blend_faster(policy.storage, conditions)
   gaps_never_last_longer(policy.storage, conditions)
-  shorter_lives_go_faster(policy.storage.gap_days(conditions), policy.storage.safe_days(conditions))
 }
 
 // Whatever it has used so far, warmer or wetter grain never lasts longer, in a gap or not.
@@ -80,7 +77,6 @@ pub proof fn an_entry_gives_its_days(policy: Policy, row: Size, column: Size) {
     == policy.storage.days[row][column].units * 24 * 60 / 10
 
   blend.an_entry_is_not_blended(policy.storage, row, column)
-  fresh_grain_lasts_its_days(Life.new(), policy.storage.days[row][column])
 }
 
 // The two differ only in that this one interpolates.

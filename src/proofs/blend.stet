@@ -33,7 +33,6 @@ proof fn entry_rates_rise(
   claim rate(storage.entry(row, column)) <= rate(storage.entry(warmer, wetter))
 
   entries_fall(storage, row, column, warmer, wetter)
-  shorter_lives_go_faster(storage.entry(warmer, wetter), storage.entry(row, column))
 }
 
 proof fn rows_rise(storage: StorageTable, row: Size, warmer: Size, column: Place) {
@@ -61,6 +60,7 @@ proof fn columns_rise(storage: StorageTable, row: Size, column: Place, wetter: P
   at = column.index
   entry_rates_rise(storage, row, at, row, at + 1)
   if at == wetter.index {
+    // Between the same two columns, more of the weight is on the faster one.
     further_places_mix_faster(
       column,
       wetter,
@@ -89,7 +89,7 @@ proof fn blends_rise(
   at = row.index
   (here, next) = (along_row(storage, at, wetter), along_row(storage, at + 1, wetter))
   columns_rise(storage, at, column, wetter)
-  columns_rise(storage, at + 1, column, wetter)
+  columns_rise(storage, at + 1, column, wetter)  // That speeds up both of the rows.
   faster_ends_mix_faster(
     row,
     along_row(storage, at, column),
@@ -115,11 +115,7 @@ proof fn rows_rise_at_each_step(storage: StorageTable, row: Size, column: Place)
   claim along_row(storage, row, column) < along_row(storage, row + 1, column.moved_on())
 
   at = column.index
-  entries_fall(storage, row, at, row, at + 1)
-  entries_fall(storage, row, at, row + 1, at + 1)
-  entries_fall(storage, row, at + 1, row + 1, at + 2)
   shorter_lives_go_faster(storage.entry(row + 1, at + 1), storage.entry(row, at))
-  shorter_lives_go_faster(storage.entry(row + 1, at + 2), storage.entry(row, at + 1))
   faster_ends_mix_faster(
     column,
     rate(storage.entry(row, at)),
@@ -136,11 +132,9 @@ proof fn blends_rise_at_each_step(storage: StorageTable, row: Place, column: Pla
   claim blend(storage, row, column) < blend(storage, row.moved_on(), column.moved_on())
 
   (at, wetter) = (row.index, column.moved_on())
-  entries_fall(storage, at, column.rounded_up(), row.rounded_up(), column.rounded_up())
   rows_rise_at_each_step(storage, at, column)
   if row.past > 0 { rows_rise_at_each_step(storage, at + 1, column) }
   columns_rise(storage, at + 1, column, wetter)
-  rows_rise(storage, at + 1, at + 2, wetter)
   faster_ends_mix_faster(
     row,
     along_row(storage, at, column),
@@ -173,11 +167,6 @@ proof fn weights_multiply(
   (cooler, warmer) = (row.span - row.past, row.past)
   (drier, wetter) = (column.span - column.past, column.past)
   (first, second) = (a * drier + b * wetter, c * drier + d * wetter)
-  mixed = here * cooler + next * warmer
   mul_monotonic(first, here * column.span, cooler)
   mul_monotonic(second, next * column.span, warmer)
-  mul_monotonic(mixed, pace * row.span, column.span)
-  mul_monotonic((here - 1) * column.span, first, cooler)
-  mul_monotonic((next - 1) * column.span, second, warmer)
-  mul_monotonic((pace - 1) * row.span + 1, mixed, column.span)
 }
