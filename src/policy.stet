@@ -10,8 +10,11 @@ import ./storage_table {
 // next one is a gap. Grain between the entries is rounded up to one, unless they're interpolated.
 pub data Policy { storage: StorageTable, gap_limit: Size, is_interpolated: Bool = false }
 
+// The claims about charges and warnings go by these three, so each says which reading it gives.
 pub fn Policy.measured_rate(self, conditions: Conditions) -> Rate {
   claim never panics
+  claim if @is_interpolated { result == blend.measured_rate(@storage, conditions) }
+  claim if not @is_interpolated { result == rate(@storage.safe_days(conditions)) }
 
   if @is_interpolated { return blend.measured_rate(@storage, conditions) }
   rate(@storage.safe_days(conditions))
@@ -19,6 +22,8 @@ pub fn Policy.measured_rate(self, conditions: Conditions) -> Rate {
 
 pub fn Policy.gap_rate(self, conditions: Conditions) -> Rate {
   claim never panics
+  claim if @is_interpolated { result == blend.gap_rate(@storage, conditions) }
+  claim if not @is_interpolated { result == rate(@storage.gap_days(conditions)) }
 
   if @is_interpolated { return blend.gap_rate(@storage, conditions) }
   rate(@storage.gap_days(conditions))
@@ -26,6 +31,9 @@ pub fn Policy.gap_rate(self, conditions: Conditions) -> Rate {
 
 // Says what `gap_rate` goes by, for a warning to name.
 pub fn Policy.gap_charge(self, conditions: Conditions) -> GapCharge {
+  claim if @is_interpolated { result == blend.gap_charge(@storage, conditions) }
+  claim if not @is_interpolated { result == @storage.gap_charge(conditions) }
+
   if @is_interpolated { return blend.gap_charge(@storage, conditions) }
   @storage.gap_charge(conditions)
 }
