@@ -59,7 +59,11 @@ pub fn Place.among<T: Decimal>(headings: [T], figure: T) -> Place {
 }
 
 // The same weights, one heading further on.
-pub fn Place.moved_on(self) -> Place { Place { ..self, index: @index + 1 } }
+pub fn Place.moved_on(self) -> Place {
+  claim result.index - @index == 1 and result.past == @past and result.span == @span
+
+  Place { ..self, index: @index + 1 }
+}
 
 pub spec fn Place.mixes_to(self, here: Int, next: Int, mixed: Int) -> Bool {
   (mixed - 1) * @span < here * (@span - @past) + next * @past <= mixed * @span
