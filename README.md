@@ -20,7 +20,8 @@ Build it with `stet release -o out/grainlife`, and then:
     - middle: gap in the log from 2026-10-11 to 2026-10-31 (20.0 days). The overdue time is charged one step warmer and wetter.
 
 Without `--as-of` the report is for right now. `--max-gap DAYS` sets how long a reading is good for,
-which is 14 days unless you say. You can name several logs.
+which is 14 days unless you say. `--interpolate` reads between the table's entries, as described
+below. You can name several logs.
 
 It exits with 0 if every layer has life left, warnings or not, 1 if a layer is spent, 2 for a bad
 file or option, and 3 if the report couldn't be written.
@@ -51,7 +52,7 @@ known, the program leans toward more loss.
 
 | Case | Charged at |
 |-|-|
-| Between table entries | The next warmer row and wetter column. A finer table gives a closer answer. |
+| Between table entries | The next warmer row and wetter column. A finer table, or `--interpolate`, gives a closer answer. |
 | Between two readings, or two for the same time | The warmer temperature with the wetter moisture. |
 | A row with a time | The warmest and wettest of itself and the layer's timed rows, as written, less than an hour before it. The report shows those figures too. |
 | A day that has a row with a date alone | The warmest with the wettest of that layer's rows for the day, as one reading at the day's end. |
@@ -68,12 +69,42 @@ being charged like the stretch before it, so the run-out date doesn't move overn
 measured from and to the day's end, though the reading is shown by its own date. A row timed 00:00
 on the next day is a separate, later reading. `--as-of` with a date alone is the start of that day.
 
+## Reading between the entries
+With `--interpolate`, a reading is blended from the entries around it, and not rounded up to one.
+
+    $ out/grainlife --table examples/table.csv examples/log.csv --as-of 2026-11-01 --interpolate
+    Safe storage life as of 2026-11-01 (interpolated)
+
+    Layer   Life used  Days left  Runs out    Temp  Moisture  Safe days  Last read
+    top         42.9%       91.7  2027-01-31    48     15.6%      160.6  2026-10-31
+    middle      28.8%      342.1  2027-10-09    40     14.8%      480.4  2026-10-31
+    floor       13.2%     1041.2  2029-09-07    28       14%     1200.0  2026-10-31
+
+    The bin has 91.7 days left if the latest conditions hold. First to run out: top (2027-01-31).
+
+    Warnings
+    - floor: 1 reading cooler than the table, on 2026-10-31. Charged as if at the table's edge.
+    - middle: gap in the log from 2026-10-11 to 2026-10-31 (20.0 days). The overdue time is charged one step warmer and wetter.
+
+"Safe days" is what fresh grain would have at the temperature and moisture shown, for you to check
+against your table. It takes no account of gaps. **Turning the option on or off is a correction,**
+like changing the table, so compare a report only with others that were made the same way.
+
+The same figures are read as without it, but these cases change, for charge and forecast alike:
+
+| Case | Charged at |
+|-|-|
+| Between table entries | A blend of the share of life that a day uses at each. The two rows and the two columns are weighted by nearness, and an entry's weight is its row's times its column's. So 55° and 15% uses 0.5/200 + 0.5/90 a day, and lasts 124.1 days. |
+| Cooler or drier than the table | Its coolest row or driest column, with a warning. The other figure is still blended. |
+| Warmer or wetter than the table | A blend toward its shortest life, with a warning. That's reached as far past the last row or column as that is from the one before it, or at once if there's only one. So 85° and 14% uses 0.5/45 + 0.5/8 a day. |
+| A gap | The same weights, with each entry one row warmer and one column wetter, or the shortest life if that's off the table. The warning names the shortest life only if every entry with any weight is off it. |
+
 ## Limits
 - **Corrections can lower the share.** Nothing is saved, so each report is worked out afresh. New
   rows that are timed from your last report on, or dated that day or later with no time, never lower
   a share or bring back a spent layer. Any other row for a time that's been reported on is a
-  correction, and may do either, as may a changed table or gap limit. That's how typing in last
-  month's notebook undoes a gap's charge.
+  correction, and may do either, as may a changed table or gap limit, or turning `--interpolate` on
+  or off. That's how typing in last month's notebook undoes a gap's charge.
 - **Life begins at a layer's first reading,** so time in the field or the truck isn't counted.
 - **A misspelled name is another layer.** Only case is ignored, so "top 1" and "top1" are two
   layers, each with part of the loss.
@@ -84,13 +115,13 @@ on the next day is a separate, later reading. `--as-of` with a date alone is the
 - **A last line with no line end is accepted,** so a file that was cut short, with 16 for 16.8,
   isn't noticed.
 - **The worst layer is the first to run out,** even if another has used more so far.
-- **Grain above the table is charged at the table's shortest life.** The real loss may be faster.
-  It may also be much slower, for cold grain that's only too wet, or has a gap in the wettest
-  column.
+- **Grain above the table is charged at the table's shortest life,** or toward it with
+  `--interpolate`. The real loss may be faster. It may also be much slower, for cold grain that's
+  only too wet, or has a gap in the wettest column.
 
 ## What's proved, and what's tested
-The proofs are for any table and any rows, in any order. They start once the files' text has been
-read into numbers, and they're about runs that finish.
+The proofs are for any table and any rows, in any order, with `--interpolate` or without. They start
+once the files' text has been read into numbers, and they're about runs that finish.
 
 **Charging**
 - Each row that's been read is filed under its layer. No row that's filed is below -80°, and every
@@ -101,18 +132,24 @@ read into numbers, and they're about runs that finish.
 - The used share is the sum of what each minute up to the report costs, up to 100%. A stretch uses
   its exact share, rounded up. Every minute costs something until the layer is spent, including in
   gaps and beyond the table.
-- The entry that's read is the one under "How time is charged": on, between, below or above the
-  entries, and for a gap. Warmer or wetter grain never gets more days, and nor does a gap.
+- Without `--interpolate`, the entry that's read is the one under "How time is charged": on,
+  between, below or above the entries, and for a gap. With it, the blend is the one under "Reading
+  between the entries", rounded up by less than 3 parts in 10^18 of a life for each minute.
+- Warmer or wetter grain never gets more days, in a gap or not, and a gap never gets more than
+  measured time. Grain that's exactly on an entry gets exactly that entry's days.
+- With `--interpolate`, no layer has used more, has fewer days left or runs out sooner than in the
+  same run without it.
 - A gap costs more than the same time would if it were measured, if the table's days fall at each
-  step warmer and wetter, and the grain isn't already at the shortest life or spent.
+  step warmer and wetter, and the grain isn't spent, or already at the shortest life or blended with
+  it.
 - If grain stayed no warmer or wetter than the readings around a stretch, it's charged at least what
   the table gives for that grain.
 
 **Used life stays used**
-- From one report to a later one, with the same table and gap limit, no layer drops out, no share
-  falls, and a spent layer or bin stays spent. That covers any new rows that are timed from the
-  first report on, that have a date alone of that day or later, or that have the same time or the
-  same date alone as an old row of their layer. It doesn't cover corrections.
+- From one report to a later one, with the same table, gap limit and choice of `--interpolate`, no
+  layer drops out, no share falls, and a spent layer or bin stays spent. That covers any new rows
+  that are timed from the first report on, that have a date alone of that day or later, or that have
+  the same time or the same date alone as an old row of their layer. It doesn't cover corrections.
 - Rounding a share for display can't make it fall, or show 100% for a layer that isn't spent.
 
 **The forecast and the bin**
@@ -120,6 +157,7 @@ read into numbers, and they're about runs that finish.
   of today if that reading has just today's date. For a spent layer, it's the minute that it ran
   out.
 - With the same readings, that minute doesn't move from one report to the next until there's a gap.
+- The safe days are how long fresh grain would last at the latest reading.
 - Every layer that has a row by the report's time is judged, from its own rows. No layer has fewer
   days left than the bin, and once the report is printed, the run ends as spent exactly when a layer
   is.
@@ -130,6 +168,7 @@ read into numbers, and they're about runs that finish.
   is recent from the start of its day until the gap limit after its end.
 - So is each counted row that's beyond an edge of the table, and each row that's too late to count.
 - A gap's warning goes by the entry that the gap is charged at: the next step, or the shortest life.
+  For a blend, it's the shortest life just when no entry with any weight has a next step.
 - A line is printed for every warning.
 
 Only tested: reading the files and options, including which times are a date alone, the clock, ties,
@@ -137,8 +176,10 @@ the order of the layers, that a late start's warning reaches the report, that no
 alarm, the report's wording, its dates, the lengths of its gaps and the figures' places in it, and
 the numbers of the exit codes. Everything that the command prints is compared with an independent
 model in exact fractions, on generated tables of up to 5 by 5 entries, and logs of up to six layers
-that mix times with dates alone and can span many months. It's also run on a year of hourly readings
-for 100 layers, and a year of readings a minute apart for one.
+that mix times with dates alone and can span many months. A blend's rounding may cost a minute that
+the exact model keeps, and the comparison allows for just that. It's also run on a year of hourly
+readings for 100 layers, with `--interpolate` and without, and a year of readings a minute apart for
+one.
 
 Checked on every run, and not proved: that the table which was read is full and in order, and never
 gives worse grain more days.
