@@ -80,18 +80,28 @@ proof fn forecasts_agree(
   claim forecast_cost(policy, layer, one, sooner) <= forecast_cost(policy, layer, other, later)
 
   end = layer.latest().time.end()
-  the_latest_reading_holds(policy, layer, max(min(sooner, one) - end, 0))
-  the_latest_reading_holds(policy, layer, max(min(later, other) - end, 0))
+  the_forecast_is_steady(policy, layer, one, sooner)
+  the_forecast_is_steady(policy, layer, other, later)
   cost_only_rises(policy, layer, min(sooner, end), min(later, end))
-  pace = policy.measured_rate(layer.latest().conditions)
+}
 
-  // Neither report has a gap, so when it's made doesn't change the forecast.
-  prove forecast_cost(policy, layer, one, sooner)
-    == layer.cost_until(policy, min(sooner, end)) + max(sooner - end, 0) * pace
+// If a report has no gap, when it's made doesn't change the forecast.
+proof fn the_forecast_is_steady(policy: Policy, layer: Layer, now: WallTime, minute: Int) {
+  require now <= layer.latest().time.end() + policy.gap_limit
 
-  // The same goes for the other.
-  prove forecast_cost(policy, layer, other, later)
-    == layer.cost_until(policy, min(later, end)) + max(later - end, 0) * pace
+  claim forecast_cost(policy, layer, now, minute)
+    == layer.cost_until(policy, min(minute, layer.latest().time.end()))
+      + max(minute - layer.latest().time.end(), 0) * policy.measured_rate(layer.latest().conditions)
+
+  end = layer.latest().time.end()
+  if minute > end and now > end {
+    // The minutes up to the report cost the same as those after it.
+    if minute <= now {
+      the_latest_reading_holds(policy, layer, minute - end)
+    } else {
+      the_latest_reading_holds(policy, layer, now - end)
+    }
+  }
 }
 
 // It has used no more, and runs out no sooner.
