@@ -81,7 +81,7 @@ proof fn forecasts_agree(
 
   end = layer.latest().time.end()
   the_forecast_is_steady(policy, layer, one, sooner)
-  the_forecast_is_steady(policy, layer, other, later)
+  the_forecast_is_steady(policy, layer, other, later)  // Neither report has a gap.
   cost_only_rises(policy, layer, min(sooner, end), min(later, end))
 }
 

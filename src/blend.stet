@@ -128,8 +128,10 @@ pub proof fn worse_grain_blends_faster(storage: StorageTable, mild: Conditions, 
   claim measured_rate(storage, mild) <= measured_rate(storage, harsh)
   claim gap_rate(storage, mild) <= gap_rate(storage, harsh)
 
-  // Worse grain is no nearer the start of the rows, or of the columns.
+  // Worse grain is no nearer the start of the rows.
   places_rise(storage.temperatures, mild.temperature, harsh.temperature)
+
+  // Nor of the columns.
   places_rise<Percent>(storage.moistures, mild.moisture, harsh.moisture)
   ((row, column), (warmer, wetter)) = (places(storage, mild), places(storage, harsh))
   blends_rise(storage, row, column, warmer, wetter)

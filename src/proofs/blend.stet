@@ -133,6 +133,8 @@ proof fn blends_rise_at_each_step(storage: StorageTable, row: Place, column: Pla
 
   (at, wetter) = (row.index, column.moved_on())
   rows_rise_at_each_step(storage, at, column)
+
+  // The warmer row only matters if it has some weight.
   if row.past > 0 { rows_rise_at_each_step(storage, at + 1, column) }
   columns_rise(storage, at + 1, column, wetter)
   faster_ends_mix_faster(
