@@ -1,7 +1,11 @@
 # Notes
 
 ## Open questions about the spec
-None.
+- Should `--layer` cut down the bin's verdict and the exit code too? The ticket doesn't say, and the
+  spec judges a bin by its worst layer. So both go by the whole bin (rule 6).
+- Should `--layer` say nothing of other layers' gaps and readings beyond the table? The ticket takes
+  their warnings out of the report, but the spec has them pointed out, and the verdict rests on
+  those layers too. So one line on standard error names the layers that have any (rule 4).
 
 ## Rules that must always hold
 1. Every stretch of time uses its share of a layer's life: ten days in conditions that allow forty
@@ -11,14 +15,18 @@ None.
    can: any other row, a changed table or gap limit, or turning `--interpolate` on or off.
 3. Warmer or wetter grain never gets more days than cooler or drier grain, however small the
    difference, with `--interpolate` or without: on, between or beyond the entries, in a gap or not.
-4. Gaps in the log and readings beyond the table are pointed out, and are never free.
+4. Gaps in the log and readings beyond the table are pointed out, and are never free. For layers
+   that `--layer` leaves out, that's done by one line on standard error, after the report.
 5. The days left are what the unused share lasts if the latest conditions hold, and no more. If
    the latest reading has just today's date, the rest of today is charged like the stretch before
    it.
-6. A bin is judged by its worst layer.
+6. A bin is judged by its worst layer, even one that `--layer` leaves out.
 7. A cooler or drier probe never hides one timed under an hour earlier.
 8. `--interpolate` never shows a layer with more used or fewer days left than the same run without
    it, and grain exactly on an entry gets exactly that entry's days.
+9. A layer that's named by `--layer` has exactly the figures and warnings that it has in the full
+   report, with `--interpolate` or without.
+10. A `--layer` name that's in none of the logs never gives a report.
 
 ## Other rules
 - A table entry is from 0.1 to 100,000 days, with at most one decimal place.
@@ -35,6 +43,8 @@ None.
   refused, since it may be two stray quotes with readings between them.
 - Seconds are dropped, so rows at 08:00:50 and 09:00:10 are an hour apart.
 - Layer names that differ only in case are one layer, shown as it was first spelled.
+- Spaces around a `--layer` name are ignored, as they are in the logs.
+- If several `--layer` names are in none of the logs, the message has them all.
 - Layers are listed in the order that the logs first name them.
 - The share is shown to the nearest 0.1%, stops at 100%, and is 100% only for a spent layer. Days
   left are rounded down to a tenth.
