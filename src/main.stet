@@ -7,6 +7,7 @@ import system
 import zone
 import ./assessment { assess }
 import ./cells { BadInput }
+import ./excerpt { cut_down }
 import ./life { minutes_per_day }
 import ./logbook { Logbook }
 import ./policy { Policy }
@@ -72,7 +73,8 @@ fn run(options: Options) -> Exit {
   claim if succeeds {
     any assess(_, _, _) returned outcome {
       outcome is some(found)
-        and io.printed() == report.text(found).bytes
+        and cut_down(found, []) is some(shown)
+        and io.printed() == report.text(shown).bytes
         and result
           == if found.outlooks.any(one => one.life.is_spent()) { :spent } else { :life_remains }
     }
@@ -90,7 +92,8 @@ fn run(options: Options) -> Exit {
 
   found = assess(policy, book, now)
     else fail refusal("the logs have no readings up to {wall_time.show(now)}")
-  io.with_stdout(add => add(report.text(found))) catch e {
+  shown = cut_down(found, []) else panic("a bin has a layer")
+  io.with_stdout(add => add(report.text(shown))) catch e {
     fail Failure { exit: :output_lost, message: "the report is incomplete: {e}" }
   }
 

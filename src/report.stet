@@ -1,9 +1,9 @@
 // Puts a bin's outlook into words.
 import printf
 import unicode
-import ./assessment { Assessment }
-import ./bin { Outlook, Outlooks }
+import ./bin { Outlook }
 import ./cells { plain }
+import ./excerpt { Excerpt }
 import ./life { Life, minutes_per_day, whole_life }
 import ./storage_table { Days, GapCharge }
 import ./wall_time { WallTime }
@@ -11,21 +11,22 @@ import ./warnings { Concern, Sighting, Warning }
 
 type Percent = Decimal(1)
 
-pub fn text(found: Assessment) -> Text {
+pub fn text(shown: Excerpt) -> Text {
   // Every warning is printed, however many there are.
   claim result.bytes.ends_with(
-    found.warnings.flat_map(warning => warning_line(warning, found.is_interpolated).bytes)
+    shown.warnings.flat_map(warning => warning_line(warning, shown.whole.is_interpolated).bytes)
   )
 
+  found = shown.whole
   method = if found.is_interpolated { " (interpolated)" } else { "" }
   var out = "Safe storage life as of {wall_time.show(found.now)}{method}\n\n"
-  out.add("{layer_table(found.outlooks, found.is_interpolated)}\n{verdict(found.worst())}\n")
-  if not found.warnings.is_empty() { out.add("\nWarnings\n") }
+  out.add("{layer_table(shown.outlooks, found.is_interpolated)}\n{verdict(found.worst())}\n")
+  if not shown.warnings.is_empty() { out.add("\nWarnings\n") }
   spec above = out
-  for at, warning in found.warnings {
+  for at, warning in shown.warnings {
     invariant out.bytes
       == above.bytes
-        + found.warnings[..at].flat_map(one => warning_line(one, found.is_interpolated).bytes)
+        + shown.warnings[..at].flat_map(one => warning_line(one, found.is_interpolated).bytes)
 
     out.add(warning_line(warning, found.is_interpolated))
   }
@@ -43,7 +44,7 @@ fn warning_line(warning: Warning, is_interpolated: Bool) -> Text {
 // Only an interpolated report has this column.
 const safe_days_column = 6
 
-fn layer_table(outlooks: Outlooks, is_interpolated: Bool) -> Text {
+fn layer_table(outlooks: [read Outlook], is_interpolated: Bool) -> Text {
   var rows: List<List<Text>> = [
     ["Layer", "Life used", "Days left", "Runs out", "Temp", "Moisture", "Safe days", "Last read"],
   ]
