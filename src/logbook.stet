@@ -22,6 +22,8 @@ pub type Logbook { pub readonly by_layer: Map<Text, Entries> }
 
 pub fn Logbook.new() -> Logbook { Logbook { by_layer: Map() } }
 
+pub fn Logbook.has_layer(self, name: Str) -> Bool { @by_layer.has(unicode.name_key(name)) }
+
 data Columns { time: Size, layer: Size, temperature: Size, moisture: Size }
 
 // In either unit. A failed probe writes a code that's below this, such as -999.

@@ -23,13 +23,18 @@ data Options {
   as_of: Text?,           // report on this time instead of now, as 2026-10-31 or "2026-10-31 14:30"
   max_gap: GapDays = 14,  // how many days a reading is good for, before the log has a gap
   interpolate: Bool,      // blend the table's entries around a reading, instead of rounding it up
+  layers: List<Text>,     // show only this layer, though the bin is still judged by all of them
 }
 
 type Logs = List<cli.File> where it.size > 0
 type GapDays = u32 where it >= 1
 
 Options is cli.Cli {
-  logs as "LOG", storage as "-t --table TABLE", as_of as "--as-of TIME", max_gap as "--max-gap DAYS"
+  logs as "LOG",
+  storage as "-t --table TABLE",
+  as_of as "--as-of TIME",
+  max_gap as "--max-gap DAYS",
+  layers as "--layer NAME"
 }
 
 table Exit     | code: u8 {
@@ -60,6 +65,8 @@ fn report_time(as_of: Text?) -> WallTime {
   wall_time.on_clock(place, Clock.now())
 }
 
+fn any_of(names: [Text]) -> Text { names.map(name => "\"{name}\"").join(" or ") }
+
 fn run(options: Options) -> Exit {
   claim before assess(policy, _, _) { policy.gap_limit == options.max_gap * 24 * 60 }
   claim before assess(policy, _, _) { policy.is_interpolated == options.interpolate }
@@ -73,7 +80,7 @@ fn run(options: Options) -> Exit {
   claim if succeeds {
     any assess(_, _, _) returned outcome {
       outcome is some(found)
-        and cut_down(found, []) is some(shown)
+        and cut_down(found, options.layers) is some(shown)
         and io.printed() == report.text(shown).bytes
         and result
           == if found.outlooks.any(one => one.life.is_spent()) { :spent } else { :life_remains }
@@ -90,9 +97,16 @@ fn run(options: Options) -> Exit {
   var book = Logbook.new()
   for file in options.logs { read_file(file, text => book.add_file(text)) }
 
+  unknown = options.layers.filter(name => not book.has_layer(name))
+  if not unknown.is_empty() {
+    fail refusal("the logs have no layer named {any_of(unknown)}")
+  }
+
   found = assess(policy, book, now)
     else fail refusal("the logs have no readings up to {wall_time.show(now)}")
-  shown = cut_down(found, []) else panic("a bin has a layer")
+  shown = cut_down(found, options.layers) else fail refusal(
+    "the logs have no readings for {any_of(options.layers)} up to {wall_time.show(now)}"
+  )
   io.with_stdout(add => add(report.text(shown))) catch e {
     fail Failure { exit: :output_lost, message: "the report is incomplete: {e}" }
   }
