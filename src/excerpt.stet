@@ -10,6 +10,7 @@ pub type Excerpt {
   pub readonly whole: read Assessment,
   pub readonly outlooks: List<read Outlook>,
   pub readonly warnings: List<Warning>,
+  pub readonly doubtful: Set<Text>,  // layers left out that have a gap, or a row beyond the table
 }
 
 // With no names, every layer is shown. Returns none if that leaves no row.
@@ -23,10 +24,19 @@ pub fn cut_down(whole: Assessment, names: [Text]) -> Excerpt? {
   }
 
   if outlooks.is_empty() { return none }
+
+  var doubtful = Set<Text>()
+  for warning in whole.warnings {
+    if not is_chosen(warning.layer, keys) and warning.concern is not :after_report(_) {
+      doubtful.add(warning.layer)
+    }
+  }
+
   Excerpt {
     whole,
     outlooks,
     warnings: whole.warnings.filter(warning => is_chosen(warning.layer, keys)),
+    doubtful,
   }
 }
 

@@ -111,6 +111,8 @@ fn run(options: Options) -> Exit {
     fail Failure { exit: :output_lost, message: "the report is incomplete: {e}" }
   }
 
+  if report.note(shown) is some(note) { Log.line("grainlife: {system.unquoted_line(note)}") }
+
   if found.worst().life.is_spent() { :spent } else { :life_remains }
 }
 

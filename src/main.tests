@@ -997,3 +997,31 @@ test "a spent layer spends the bin, though --layer leaves it out" with scenarios
     }
   })
 }
+
+test "gaps and readings beyond the table are pointed out, though --layer leaves their layers out"
+    with scenarios {
+  rows = """
+    2026-10-01,top,40,14
+    2026-10-10,top,40,14
+    2026-10-10,fine,40,14
+    2026-10-01,stopped,40,14
+    2026-10-15,hot,90,19
+    2026-10-17,late,40,14
+    2026-10-30,future,40,14
+
+    """
+  with_log(rows, () => {
+    result = run_command("-t table log --as-of 2026-10-18 --layer top")
+    expect result.exit_code == 0 and not result.stdout.contains("Warnings")
+    expect result.stderr
+      == "grainlife: not shown: gaps in the log or readings beyond the table for "
+        + "\"hot\", \"stopped\", \"late\". Run without --layer to see them.\n"
+  })
+}
+
+test "the name of a layer that's left out can't send commands to the terminal" with scenarios {
+  with_log("2026-10-01,top,40,14\n2026-10-01,a\u{1b}[2Jb,99,16\n", () => {
+    note = run_command("-t table log --as-of 2026-10-02 --layer top").stderr
+    expect note.contains("[2Jb") and not note.contains("\u{1b}")
+  })
+}

@@ -41,6 +41,13 @@ fn warning_line(warning: Warning, is_interpolated: Bool) -> Text {
   "- {printf.replace_control_chars(warning.layer)}: {describe(warning.concern, is_interpolated)}\n"
 }
 
+// The verdict rests on the layers that are left out too, so any doubt about them is pointed out.
+pub fn note(shown: Excerpt) -> Text? {
+  if shown.doubtful.is_empty() { return none }
+  names = shown.doubtful.map(name => "\"{name}\"").join(", ")
+  "not shown: gaps in the log or readings beyond the table for {names}. Run without --layer to see them."
+}
+
 // Only an interpolated report has this column.
 const safe_days_column = 6
 
