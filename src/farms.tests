@@ -117,6 +117,17 @@ pub fn carried_on(earlier: Farm, seed: u64) -> Farm {
   Farm { ..earlier, entries, now: earlier.now + pick(edit rng, [0, wait(edit rng, limit)]) }
 }
 
+// The same farm with a few of its layers named, in any order and case, and perhaps twice.
+pub fn with_names(whole: Farm, seed: u64) -> Farm {
+  var rng = random.new(~seed), named = List<Text>()
+  for _ in 0..rng.between(1, 3) {
+    name = whole.entries[rng.below(whole.entries.size)].layer
+    named.push(if rng.chance(0.5) { name.lower_ascii() } else { name })
+  }
+
+  Farm { ..whole, named }
+}
+
 // The table's file, with its rows and its columns in any order.
 pub fn table_text(of: Grid, seed: u64) -> Text {
   var rng = random.new(seed)

@@ -1025,3 +1025,42 @@ test "the name of a layer that's left out can't send commands to the terminal" w
     expect note.contains("[2Jb") and not note.contains("\u{1b}")
   })
 }
+
+test "any farm's report for some layers matches the model" (seed: u64) with scenarios {
+  farm = farms.with_names(farms.farm(seed), seed)
+  with_log("", () => {
+    expected = farm.expected() else Expected { exit_code: 2, lines: [] }
+    expect report_of(farm) == expected
+
+    note = run_command("-t table log {farm.options()}").stderr
+    names = farm.doubtful().map(name => "\"{name}\"").join(", ")
+    if expected.exit_code == 2 {
+      expect note.contains("no readings")
+    } else if names.is_empty() {
+      expect note == ""
+    } else {
+      expect note.contains(" for {names}. ")
+    }
+  })
+}
+
+test "--layer only takes out the other layers' lines, with --interpolate or without" (seed: u64)
+    with scenarios {
+  whole = Farm { ..farms.farm(seed), is_interpolated: each(false, true) }
+  farm = farms.with_names(whole, seed)
+  others = whole.entries
+    .map(entry => entry.layer)
+    .filter(layer => not farm.named.any(name => name.equals_no_case_ascii(layer)))
+  with_log("", () => {
+    full = report_of(whole)
+    lines = full.lines.filter(line => {
+      not others.any(name => line.starts_with("{name} ") or line.starts_with("- {name}: "))
+    })
+
+    if whole.entries.any(entry => entry.minute <= whole.now and not others.has(entry.layer)) {
+      expect report_of(farm) == Expected { ..full, lines }
+    } else {
+      expect report_of(farm) == Expected { exit_code: 2, lines: [] }
+    }
+  })
+}

@@ -22,6 +22,7 @@ pub data Farm {
   now: Int,
   gap_days: Int,
   is_interpolated: Bool = false,
+  named: List<Text> = [],  // by --layer
 }
 
 pub fn Entry.row(self) -> Text {
@@ -31,7 +32,8 @@ pub fn Entry.row(self) -> Text {
 
 pub fn Farm.options(self) -> Text {
   method = if @is_interpolated { " --interpolate" } else { "" }
-  "--as-of '{moment(@now)}' --max-gap {@gap_days}{method}"
+  names = @named.map(name => " --layer '{name}'").join("")
+  "--as-of '{moment(@now)}' --max-gap {@gap_days}{method}{names}"
 }
 
 pub fn start_of_day(minute: Int) -> Int { minute - minute.floor_mod(day) }
@@ -281,6 +283,18 @@ fn Farm.gap_warnings(self, layer: Layer) -> List<Text> {
   lines.map(line => "- {layer.name}: {line}")
 }
 
+fn Farm.shows(self, layer: Str) -> Bool {
+  @named.is_empty() or @named.any(name => name.equals_no_case_ascii(layer))
+}
+
+// The layers that aren't shown, but have a reading beyond the table or a gap.
+pub fn Farm.doubtful(self) -> List<Text> {
+  hidden = @layers().filter(layer => not @shows(layer.name) and not layer.counted.is_empty())
+  beyond = hidden.filter(layer => not @reading_warnings(Layer { ..layer, later: [] }).is_empty())
+  with_gaps = hidden.filter(layer => not @gap_warnings(layer).is_empty())
+  Set.of((beyond + with_gaps).map(layer => layer.name)).keys()
+}
+
 // The report's columns are one space apart here.
 pub data Expected { exit_code: Int, lines: List<Text> }
 
@@ -297,6 +311,8 @@ pub fn Farm.expected_at_worst(self) -> Expected? {
 fn Farm.report(self, whole: i128) -> Expected? {
   started = @layers().filter(layer => not layer.counted.is_empty())
   forecasts = started.map(layer => @forecast(layer, whole))
+  shown = forecasts.filter(forecast => @shows(forecast.name))
+  if shown.is_empty() { return none }
   worst = try forecasts.min_by(forecast => forecast.end)
   is_spent = forecasts.any(forecast => forecast.is_spent)
   verdict = if is_spent {
@@ -308,11 +324,13 @@ fn Farm.report(self, whole: i128) -> Expected? {
   (method, column) = if @is_interpolated { (" (interpolated)", " Safe days") } else { ("", "") }
   var lines: List<Text> = ["Safe storage life as of {moment(@now)}{method}", ""]
   lines.push("Layer Life used Days left Runs out Temp Moisture{column} Last read")
-  lines.append(forecasts.map(forecast => forecast.row))
+  lines.append(shown.map(forecast => forecast.row))
   lines.append(["", "{verdict} First to run out: {worst.name} ({date(worst.end)})."])
 
-  warnings = @layers().flat_map(layer => @reading_warnings(layer))
-    + started.flat_map(layer => @gap_warnings(layer))
+  warnings = @layers()
+      .filter(layer => @shows(layer.name))
+      .flat_map(layer => @reading_warnings(layer))
+    + started.filter(layer => @shows(layer.name)).flat_map(layer => @gap_warnings(layer))
   if not warnings.is_empty() { lines.append(["", "Warnings"]) }
   Expected { exit_code: if is_spent { 1 } else { 0 }, lines: lines + warnings }
 }

@@ -49,3 +49,9 @@ awk 'BEGIN {
 "$PROGRAM" --table table log --as-of 2027-01-01 --interpolate > out
 [ "$(grep -c ' 52\.5%  *330\.2 .* 695\.2 ' out)" = 50 ]
 [ "$(grep -c ' 75\.0%  *121\.6 .* 486\.6 ' out)" = 50 ]
+
+# Two of those layers have the rows and the verdict that they had. The 49 others that are beyond the
+# table are named on standard error.
+"$PROGRAM" --table table log --as-of 2027-01-01 --interpolate --layer l10 --layer L1 > some 2> err
+[ "$(grep -E '^(L[0-9]|- |The bin)' some)" = "$(grep -E '^(L10? |- L10?:|The bin)' out)" ]
+[ "$(grep -o '"L[0-9]*"' err | wc -l)" -eq 49 ]
