@@ -16,28 +16,48 @@ pub type Excerpt {
 // With no names, every layer is shown. Returns none if that leaves no row.
 pub fn cut_down(whole: Assessment, names: [Text]) -> Excerpt? {
   from whole
+  claim (result is not none) == whole.outlooks.any(one => is_asked_for(one.layer.name, names))
+
+  // The named layers keep all of their figures and warnings, in order, and the bin isn't changed.
+  claim if result is some(shown) {
+    shown.whole == whole
+      and shown.outlooks == whole.outlooks.filter(one => is_asked_for(one.layer.name, names))
+      and shown.warnings == whole.warnings.filter(warning => is_asked_for(warning.layer, names))
+  }
+
+  // No gap or reading beyond the table goes unmentioned, whichever layer it's in.
+  claim if result is some(shown) {
+    every warning in whole.warnings {
+      if warning.concern is :beyond_table(_, _) | :late_start(_) | :gap(_, _) | :overdue(_, _) {
+        shown.warnings.has(warning) or shown.doubtful.has(warning.layer)
+      }
+    }
+  }
 
   keys = Set.of(names.map(name => unicode.name_key(name)))
   var outlooks = List<read Outlook>()
-  for one in whole.outlooks {
-    if is_chosen(one.layer.name, keys) { outlooks.push(one) }
+  for at, outlook in whole.outlooks {
+    invariant outlooks == whole.outlooks[..at].filter(one => is_asked_for(one.layer.name, names))
+
+    if is_chosen(outlook.layer.name, keys) { outlooks.push(outlook) }
   }
 
-  if outlooks.is_empty() { return none }
+  var warnings = List<Warning>(), doubtful = Set<Text>()
+  for at, warning in whole.warnings {
+    invariant warnings == whole.warnings[..at].filter(one => is_asked_for(one.layer, names))
 
-  var doubtful = Set<Text>()
-  for warning in whole.warnings {
-    if not is_chosen(warning.layer, keys) and warning.concern is not :after_report(_) {
+    if is_chosen(warning.layer, keys) {
+      warnings.push(warning)
+    } else if warning.concern is not :after_report(_) {
       doubtful.add(warning.layer)
     }
   }
 
-  Excerpt {
-    whole,
-    outlooks,
-    warnings: whole.warnings.filter(warning => is_chosen(warning.layer, keys)),
-    doubtful,
-  }
+  if outlooks.is_empty() { none } else { Excerpt { whole, outlooks, warnings, doubtful } }
+}
+
+spec fn is_asked_for(layer: Text, names: [Text]) -> Bool {
+  names.is_empty() or any name in names { unicode.name_key(name) == unicode.name_key(layer) }
 }
 
 fn is_chosen(layer: Str, keys: Set<Text>) -> Bool {

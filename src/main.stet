@@ -4,6 +4,7 @@
 import cli
 import io
 import system
+import unicode
 import zone
 import ./assessment { assess }
 import ./cells { BadInput }
@@ -76,12 +77,21 @@ fn run(options: Options) -> Exit {
 
   claim before assess(_, _, _) { Logbook.add_file.calls.size == options.logs.size }
 
-  // It prints the assessment's report and nothing else, and exits by the worst layer.
+  // A name that's in none of the logs never gives a report.
+  claim before Stdout.write(_) { assess returned _ }
+  claim before assess(_, logged, _) {
+    every name in options.layers {
+      any _, entries in logged.by_layer { unicode.name_key(entries.name) == unicode.name_key(name) }
+    }
+  }
+
+  // It prints the report for the named layers and nothing else, and exits by the whole bin's worst.
   claim if succeeds {
     any assess(_, _, _) returned outcome {
       outcome is some(found)
         and cut_down(found, options.layers) is some(shown)
         and io.printed() == report.text(shown).bytes
+        and (shown.doubtful.is_empty() or Log.line called)
         and result
           == if found.outlooks.any(one => one.life.is_spent()) { :spent } else { :life_remains }
     }
