@@ -68,6 +68,11 @@ fn report_time(as_of: Text?) -> WallTime {
 
 fn any_of(names: [Text]) -> Text { names.map(name => "\"{name}\"").join(" or ") }
 
+fn no_readings(names: [Text], now: WallTime) -> Failure {
+  whose = if names.is_empty() { "" } else { " for {any_of(names)}" }
+  refusal("the logs have no readings{whose} up to {wall_time.show(now)}")
+}
+
 fn run(options: Options) -> Exit {
   claim before assess(policy, _, _) { policy.gap_limit == options.max_gap * 24 * 60 }
   claim before assess(policy, _, _) { policy.is_interpolated == options.interpolate }
@@ -112,11 +117,8 @@ fn run(options: Options) -> Exit {
     fail refusal("the logs have no layer named {any_of(unknown)}")
   }
 
-  found = assess(policy, book, now)
-    else fail refusal("the logs have no readings up to {wall_time.show(now)}")
-  shown = cut_down(found, options.layers) else fail refusal(
-    "the logs have no readings for {any_of(options.layers)} up to {wall_time.show(now)}"
-  )
+  found = assess(policy, book, now) else fail no_readings(options.layers, now)
+  shown = cut_down(found, options.layers) else fail no_readings(options.layers, now)
   io.with_stdout(add => add(report.text(shown))) catch e {
     fail Failure { exit: :output_lost, message: "the report is incomplete: {e}" }
   }

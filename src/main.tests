@@ -953,6 +953,8 @@ test "--layer warns of a layer that's first read after the report" with scenario
 
     expect run_command("-t table log --as-of 2026-10-11 --layer top")
       == refused(`the logs have no readings for "top" up to 2026-10-11`)
+    expect run_command("-t table log --as-of 2026-09-30 --layer top --layer floor")
+      == refused(`the logs have no readings for "top" or "floor" up to 2026-09-30`)
   })
 }
 
