@@ -20,8 +20,8 @@ Build it with `stet release -o out/grainlife`, and then:
     - middle: gap in the log from 2026-10-11 to 2026-10-31 (20.0 days). The overdue time is charged one step warmer and wetter.
 
 Without `--as-of` the report is for right now. `--max-gap DAYS` sets how long a reading is good for,
-which is 14 days unless you say. `--interpolate` reads between the table's entries, as described
-below. You can name several logs.
+which is 14 days unless you say. `--interpolate` reads between the table's entries, and
+`--layer NAME` shows only some layers, as described below. You can name several logs.
 
 It exits with 0 if every layer has life left, warnings or not, 1 if a layer is spent, 2 for a bad
 file or option, and 3 if the report couldn't be written.
@@ -99,6 +99,30 @@ The same figures are read as without it, but these cases change, for charge and 
 | Warmer or wetter than the table | A blend toward its shortest life, with a warning. That's reached as far past the last row or column as that is from the one before it, or at once if there's only one. So 85° and 14% uses 0.5/45 + 0.5/8 a day. |
 | A gap | The same weights, with each entry one row warmer and one column wetter, or the shortest life if that's off the table. The warning names the shortest life only if every entry with any weight is off it. |
 
+## Showing only some layers
+`--layer NAME` cuts the report down to that layer's row and warnings. Give it once for each layer,
+with the whole name in any case, and put quotes around a name that has spaces.
+
+    $ out/grainlife --table examples/table.csv examples/log.csv --as-of 2026-11-01 --layer middle --layer floor
+    Safe storage life as of 2026-11-01
+
+    Layer   Life used  Days left  Runs out    Temp  Moisture  Last read
+    middle      30.1%      307.4  2027-09-04    40     14.8%  2026-10-31
+    floor       18.5%      977.5  2029-07-05    28       14%  2026-10-31
+
+    The bin has 64.1 days left if the latest conditions hold. First to run out: top (2027-01-04).
+
+    Warnings
+    - floor: 1 reading cooler than the table, on 2026-10-31. Charged as if at the table's edge.
+    - middle: gap in the log from 2026-10-11 to 2026-10-31 (20.0 days). The overdue time is charged one step warmer and wetter.
+
+**The bin's line and the exit code still go by the whole bin,** so the first to run out may be a
+layer that isn't shown, as it is here. If any that aren't shown have a gap, a late start or a
+reading beyond the table, one line on standard error names them, after the report.
+
+A name that's in none of the logs is refused. So is a run where none of the named layers has a
+reading by the report's time.
+
 ## Limits
 - **Corrections can lower the share.** Nothing is saved, so each report is worked out afresh. New
   rows that are timed from your last report on, or dated that day or later with no time, never lower
@@ -169,17 +193,25 @@ once the files' text has been read into numbers, and they're about runs that fin
 - So is each counted row that's beyond an edge of the table, and each row that's too late to count.
 - A gap's warning goes by the entry that the gap is charged at: the next step, or the shortest life.
   For a blend, it's the shortest life just when no entry with any weight has a next step.
-- A line is printed for every warning.
+- A line is printed for every warning, or with `--layer`, for each of the named layers' warnings.
+
+**Showing only some layers**
+- The report is made from just the named layers' figures and warnings, exactly as they are for the
+  full report and in the same order. With no `--layer`, it's made from them all.
+- A name that matches no layer that was read from the logs never gives a report.
+- Once the report is printed, the run ends as spent if any layer is, shown or not.
+- If a warning of a gap or of a reading beyond the table is left out, a line goes to standard error.
+  What that line says is only tested.
 
 Only tested: reading the files and options, including which times are a date alone, the clock, ties,
 the order of the layers, that a late start's warning reaches the report, that no warning is a false
-alarm, the report's wording, its dates, the lengths of its gaps and the figures' places in it, and
-the numbers of the exit codes. Everything that the command prints is compared with an independent
-model in exact fractions, on generated tables of up to 5 by 5 entries, and logs of up to six layers
-that mix times with dates alone and can span many months. A blend's rounding may cost a minute that
-the exact model keeps, and the comparison allows for just that. It's also run on a year of hourly
-readings for 100 layers, with `--interpolate` and without, and a year of readings a minute apart for
-one.
+alarm, the report's wording, its dates, the lengths of its gaps and the figures' places in it, that
+the bin's line is the same with `--layer`, that a good name isn't refused, and the numbers of the
+exit codes. Everything that the command prints is compared with an independent model in exact
+fractions, on generated tables of up to 5 by 5 entries, and logs of up to six layers that mix times
+with dates alone and can span many months. A blend's rounding may cost a minute that the exact model
+keeps, and the comparison allows for just that. It's also run on a year of hourly readings for 100
+layers, with `--interpolate` and without, and a year of readings a minute apart for one.
 
 Checked on every run, and not proved: that the table which was read is full and in order, and never
 gives worse grain more days.
