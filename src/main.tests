@@ -1055,9 +1055,12 @@ test "--layer only takes out the other layers' lines, with --interpolate or with
     .filter(layer => not farm.named.any(name => name.equals_no_case_ascii(layer)))
   with_log("", () => {
     full = report_of(whole)
-    lines = full.lines.filter(line => {
+    var lines = full.lines.filter(line => {
       not others.any(name => line.starts_with("{name} ") or line.starts_with("- {name}: "))
     })
+
+    // As in any report, there's no heading if there are no warnings.
+    if lines is [.., "", "Warnings"] { lines.truncate(lines.size - 2) }
 
     if whole.entries.any(entry => entry.minute <= whole.now and not others.has(entry.layer)) {
       expect report_of(farm) == Expected { ..full, lines }
