@@ -144,36 +144,40 @@ reading by the report's time.
   only too wet, or has a gap in the wettest column.
 
 ## What's proved, and what's tested
-The proofs are for any table and any rows, in any order, with `--interpolate` or without. They start
-once the files' text has been read into numbers, and they're about runs that finish.
+The proofs are for any table and any rows, in any order, with `--interpolate` or without, and for
+runs that finish. They start once the files' text has been read into numbers, and end with the
+figures and warnings that are handed over for printing. **That the printed rows and the bin's line
+show the right layers and figures is only tested.**
 
 **Charging**
 - Each row that's been read is filed under its layer. No row that's filed is below -80°, and every
   log that's accepted has a row.
-- Sorting and merging leave out only the rows that are later than the report. Each reading, for a
-  minute or for a dated day, is the warmest and wettest of its own rows and of the timed rows less
-  than an hour before its timed ones. So no probe hides one that was timed under an hour earlier.
+- Only rows that are later than the report are left out.
+- A layer's rows for one minute count as the warmest and wettest of them. So do its rows for a whole
+  day, if one has a date alone.
+- A timed row counts as the warmest and wettest of the timed rows in the hour up to it. So no probe
+  hides one that was timed under an hour earlier.
 - The used share is the sum of what each minute up to the report costs, up to 100%. A stretch uses
   its exact share, rounded up. Every minute costs something until the layer is spent, including in
   gaps and beyond the table.
 - Without `--interpolate`, the entry that's read is the one under "How time is charged": on,
   between, below or above the entries, and for a gap. With it, the blend is the one under "Reading
   between the entries", rounded up by less than 3 parts in 10^18 of a life for each minute.
-- Warmer or wetter grain never gets more days, in a gap or not, and a gap never gets more than
-  measured time. Grain that's exactly on an entry gets exactly that entry's days.
+- With the same share used, warmer or wetter grain never gets more days, in a gap or not.
+- Grain that's exactly on an entry gets exactly that entry's days.
 - With `--interpolate`, no layer has used more, has fewer days left or runs out sooner than in the
   same run without it.
-- A gap costs more than the same time would if it were measured, if the table's days fall at each
-  step warmer and wetter, and the grain isn't spent, or already at the shortest life or blended with
-  it.
+- A gap never costs less than measured time. If the table's days fall at each step warmer and
+  wetter, it costs more, unless the grain is spent or already rounds up to the shortest life.
 - If grain stayed no warmer or wetter than the readings around a stretch, it's charged at least what
   the table gives for that grain.
 
 **Used life stays used**
 - From one report to a later one, with the same table, gap limit and choice of `--interpolate`, no
-  layer drops out, no share falls, and a spent layer or bin stays spent. That covers any new rows
-  that are timed from the first report on, that have a date alone of that day or later, or that have
-  the same time or the same date alone as an old row of their layer. It doesn't cover corrections.
+  layer drops out, no share falls, and a spent layer or bin stays spent.
+- That holds when you add rows that are timed from the earlier report on, or dated that day or later
+  with no time. It also holds for a new row with the same time, or date alone, as an old row of its
+  layer. It doesn't hold for other corrections.
 - Rounding a share for display can't make it fall, or show 100% for a layer that isn't spent.
 
 **The forecast and the bin**
@@ -183,34 +187,40 @@ once the files' text has been read into numbers, and they're about runs that fin
 - With the same readings, that minute doesn't move from one report to the next until there's a gap.
 - The safe days are how long fresh grain would last at the latest reading.
 - Every layer that has a row by the report's time is judged, from its own rows. No layer has fewer
-  days left than the bin, and once the report is printed, the run ends as spent exactly when a layer
-  is.
+  days left than the one that's picked as the worst.
+- Once the report is printed, the run ends as spent exactly when a layer is, even one that `--layer`
+  leaves out.
 
 **Warnings**
 - Each wait that's over the gap limit gets a warning, including that of a log that has stopped. So
   every minute of a layer's life with no recent reading is within a warning's dates. A date alone
   is recent from the start of its day until the gap limit after its end.
-- So is each counted row that's beyond an edge of the table, and each row that's too late to count.
+- Each counted row that's beyond an edge of the table is within the dates of a warning that says so.
+  The same goes for each row that's too late to count.
 - A gap's warning goes by the entry that the gap is charged at: the next step, or the shortest life.
   For a blend, it's the shortest life just when no entry with any weight has a next step.
 - A line is printed for every warning, or with `--layer`, for each of the named layers' warnings.
 
 **Showing only some layers**
-- The report is made from just the named layers' figures and warnings, exactly as they are for the
-  full report and in the same order. With no `--layer`, it's made from them all.
+- The figures and warnings that are picked for printing are just those of the named layers, exactly
+  as they are for the full report and in the same order. With no `--layer`, all are picked.
 - A name that matches no layer that was read from the logs never gives a report.
-- Once the report is printed, the run ends as spent if any layer is, shown or not.
 - If a warning of a gap or of a reading beyond the table is left out, a line goes to standard error.
-  What that line says is only tested.
+  There's no such line for readings that are later than the report.
 
-Only tested: reading the files and options, including which times are a date alone, the clock, ties,
-the order of the layers, that a late start's warning reaches the report, that no warning is a false
-alarm, the report's wording, its dates, the lengths of its gaps and the figures' places in it, that
-the bin's line is the same with `--layer`, that a good name isn't refused, and the numbers of the
-exit codes. Everything that the command prints is compared with an independent model in exact
-fractions, on generated tables of up to 5 by 5 entries, and logs of up to six layers that mix times
-with dates alone and can span many months. A blend's rounding may cost a minute that the exact model
-keeps, and the comparison allows for just that. It's also run on a year of hourly readings for 100
+**Only tested**
+- Reading the files, the options and the clock, including which times are a date alone.
+- That good files and good `--layer` names aren't refused.
+- Ties, and the order of the layers.
+- That a late start's warning reaches the report, and that no warning is a false alarm.
+- The printed text: the rows, the bin's line, what each warning and message says, and that nothing
+  more is printed.
+- The numbers of the exit codes.
+
+The whole report is compared with an independent model in exact fractions. That's done on generated
+tables of up to 5 by 5 entries, and logs of up to six layers that mix times with dates alone and can
+span many months. A blend's rounding may cost a minute that the exact model keeps, and the
+comparison allows for just that. The command is also run on a year of hourly readings for 100
 layers, with `--interpolate` and without, and a year of readings a minute apart for one.
 
 Checked on every run, and not proved: that the table which was read is full and in order, and never
