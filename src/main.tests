@@ -1069,3 +1069,53 @@ test "--layer only takes out the other layers' lines, with --interpolate or with
     }
   })
 }
+
+test "names that look the same are one layer" with scenarios {
+  pasted = each("top\u{a0}1", "top  1", "top 1\u{200e}", "t\u{ad}op 1")
+  with_example_table("2026-10-01,top 1,60,17\n2026-10-11,{pasted},70,18\n", () => {
+    expect report_on("2026-10-16") == CommandResult {
+      exit_code: 1,
+      stdout: """
+        Safe storage life as of 2026-10-16
+
+        Layer  Life used  Days left  Runs out    Temp  Moisture  Last read
+        top 1     100.0%      spent  2026-10-15    70       18%  2026-10-11
+
+        The bin's safe storage life is SPENT. First to run out: top 1 (2026-10-15).
+
+        """,
+    }
+  })
+}
+
+test "--layer takes a name that looks the same, but one with no space is another layer"
+    with scenarios {
+  rows = """
+    2026-10-01,top 1,60,17
+    2026-10-11,top\u{a0}1,70,18
+    2026-10-14,\u{200e}TOP \u{200b} 1,70,17
+    2026-10-01,top1,40,14
+
+    """
+  with_example_table(rows, () => {
+    expect run_command("-t table log --as-of 2026-10-16 --layer 'top  1'") == CommandResult {
+      exit_code: 1,
+      stdout: """
+        Safe storage life as of 2026-10-16
+
+        Layer  Life used  Days left  Runs out    Temp  Moisture  Last read
+        top 1     100.0%      spent  2026-10-15    70       17%  2026-10-14
+
+        The bin's safe storage life is SPENT. First to run out: top 1 (2026-10-15).
+
+        """,
+    }
+  })
+}
+
+test "a layer's name with nothing to see is refused like an empty one" with scenarios {
+  name = each("", "\u{200b}", "\u{feff} \u{ad}")
+  with_example_table("2026-10-01,top,40,14\n2026-10-01,{name},40,14\n", () => {
+    expect report_on("2026-10-02") == refused("log:3: the layer has no name")
+  })
+}
