@@ -1,6 +1,7 @@
 // Makes up farms for the model to judge, and writes their files. They're drawn from a seed, because
 // generated numbers would seldom land on a heading or a gap limit.
 import random { Rng }
+import unicode
 import ./model { Entry, Farm, Grid, day, number, start_of_day, whole_tenths }
 
 fn pick(edit rng: Rng, choices: [Int]) -> Int { rng.choice(choices) else panic("no choices") }
@@ -126,6 +127,34 @@ pub fn with_names(whole: Farm, seed: u64) -> Farm {
   }
 
   Farm { ..whole, named }
+}
+
+// Any character that has this Unicode property.
+fn char_with(edit rng: Rng, property: Str) -> Char {
+  ends = unicode.property_ranges(property) else panic("that's a property")
+  range = 2 * rng.below(ends.size / 2)
+  Char.of(u32(rng.between(ends[range], ends[range + 1]))) else panic("that's a character")
+}
+
+// A name that looks the same. It has invisible characters anywhere, and any run of white space for
+// each space and perhaps at each end.
+pub fn lookalike(edit rng: Rng, name: Str) -> Text {
+  var written = ""
+  for c in "{" ".repeat(rng.below(2))}{name}{" ".repeat(rng.below(2))}".chars {
+    for _ in 0..(if c == ' ' { rng.between(1, 3) } else { 1 }) {
+      if rng.chance(0.2) {
+        written.push_char(char_with(edit rng, "Default_Ignorable_Code_Point"))
+      }
+
+      written.push_char(if c == ' ' { char_with(edit rng, "White_Space") } else { c })
+    }
+  }
+
+  if rng.chance(0.2) {
+    written.push_char(char_with(edit rng, "Default_Ignorable_Code_Point"))
+  }
+
+  written
 }
 
 // The table's file, with its rows and its columns in any order.

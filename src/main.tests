@@ -1,4 +1,5 @@
 // These tests run the real main on a simulated machine.
+import random
 import time
 import server/scenarios { CommandResult, move_clock, run_command, start_command, write_file }
 import ./farms
@@ -1117,5 +1118,36 @@ test "a layer's name with nothing to see is refused like an empty one" with scen
   name = each("", "\u{200b}", "\u{feff} \u{ad}")
   with_example_table("2026-10-01,top,40,14\n2026-10-01,{name},40,14\n", () => {
     expect report_on("2026-10-02") == refused("log:3: the layer has no name")
+  })
+}
+
+// A report's figures and words, without the spaces or what lookalikes add to a name.
+fn printed_ascii(text: Str) -> Text { text.bytes.filter(byte => byte is '!'..='~').utf8_lossy() }
+
+test "invisible characters and spaces in names change no figure and no exit code" (seed: u64)
+    with scenarios {
+  drawn = farms.farm(seed)
+
+  // "L1 east" and "L 1 east" are two layers.
+  entries = drawn.entries.map(entry => {
+    Entry { ..entry, layer: "{entry.layer.replace("10", " 1")} east" }
+  })
+
+  whole = Farm { ..drawn, entries }
+  plain = if each(false, true) { farms.with_names(whole, seed) } else { whole }
+  var rng = random.new(seed)
+  pasted = Farm {
+    ..plain,
+    entries: entries.map(entry => {
+      Entry { ..entry, layer: "\"{farms.lookalike(edit rng, entry.layer)}\"" }
+    }),
+    named: plain.named.map(name => farms.lookalike(edit rng, name)),
+  }
+
+  with_log("", () => {
+    found = report_of(pasted)
+    expected = plain.expected() else Expected { exit_code: 2, lines: [] }
+    expect found.exit_code == expected.exit_code
+    expect found.lines.map(printed_ascii) == expected.lines.map(printed_ascii)
   })
 }
