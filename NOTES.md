@@ -27,6 +27,8 @@
 9. A layer that's named by `--layer` has exactly the figures and warnings that it has in the full
    report, with `--interpolate` or without.
 10. A `--layer` name that's in none of the logs never gives a report.
+11. Changing only a name's invisible characters, or the kind or length of its spaces, changes no
+    figure and no exit code.
 
 ## Other rules
 - A table entry is from 0.1 to 100,000 days, with at most one decimal place.
@@ -42,8 +44,6 @@
 - A quoted cell may run over several lines, unless it also has as many commas as a row. Then it's
   refused, since it may be two stray quotes with readings between them.
 - Seconds are dropped, so rows at 08:00:50 and 09:00:10 are an hour apart.
-- Layer names that differ only in case are one layer, shown as it was first spelled.
-- Spaces around a `--layer` name are ignored, as they are in the logs.
 - If several `--layer` names are in none of the logs, the message has them all.
 - Layers are listed in the order that the logs first name them.
 - The share is shown to the nearest 0.1%, stops at 100%, and is 100% only for a spent layer. Days

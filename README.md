@@ -46,6 +46,11 @@ refused, since its export may have failed.
     2026-10-01,top,60,16
     2026-10-11 14:30,top,57,15.5
 
+**Names** are compared without regard to case, in the logs and for `--layer`. Invisible characters
+(Unicode's default-ignorable ones, such as U+200B) are left out. Then any run of white space counts
+as one space, or as none at either end. A layer's name with nothing left is refused, and a layer is
+shown as it was first spelled.
+
 ## How time is charged
 Ten days in conditions that allow forty use a quarter of a layer's life. Where something isn't
 known, the program leans toward more loss.
@@ -130,8 +135,8 @@ reading by the report's time.
   correction, and may do either, as may a changed table or gap limit, or turning `--interpolate` on
   or off. That's how typing in last month's notebook undoes a gap's charge.
 - **Life begins at a layer's first reading,** so time in the field or the truck isn't counted.
-- **A misspelled name is another layer.** Only case is ignored, so "top 1" and "top1" are two
-  layers, each with part of the loss.
+- **A misspelled name is another layer.** "top 1" and "top1" are two layers, each with part of the
+  loss.
 - **Probes that are read an hour or more apart need their own layer names.** Otherwise the later one
   is taken for the same grain, and a cool probe hides a hot one.
 - **Leave out a failed probe's rows,** so that they count as a gap. A log with a temperature below
@@ -210,6 +215,7 @@ show the right layers and figures is only tested.**
 
 **Only tested**
 - Reading the files, the options and the clock, including which times are a date alone.
+- Which names count as the same, and so that invisible characters and spaces change no figure.
 - That good files and good `--layer` names aren't refused.
 - Ties, and the order of the layers.
 - That a late start's warning reaches the report, and that no warning is a false alarm.

@@ -1,8 +1,8 @@
 // Cuts a report down to the layers that were asked for. The whole bin is assessed first, since the
 // verdict and a late start's warning depend on the other layers too.
-import unicode
 import ./assessment { Assessment }
 import ./bin { Outlook }
+import ./names { name_key }
 import ./warnings { Warning }
 
 // The rows and warnings that a report shows, and the assessment that they're from.
@@ -34,7 +34,7 @@ pub fn cut_down(whole: Assessment, names: [Text]) -> Excerpt? {
     }
   }
 
-  keys = Set.of(names.map(name => unicode.name_key(name)))
+  keys = Set.of(names.map(name => name_key(name)))
   var outlooks = List<read Outlook>()
   for at, outlook in whole.outlooks {
     invariant outlooks == whole.outlooks[..at].filter(one => is_asked_for(one.layer.name, names))
@@ -57,9 +57,7 @@ pub fn cut_down(whole: Assessment, names: [Text]) -> Excerpt? {
 }
 
 spec fn is_asked_for(layer: Text, names: [Text]) -> Bool {
-  names.is_empty() or any name in names { unicode.name_key(name) == unicode.name_key(layer) }
+  names.is_empty() or any name in names { name_key(name) == name_key(layer) }
 }
 
-fn is_chosen(layer: Str, keys: Set<Text>) -> Bool {
-  keys.is_empty() or keys.has(unicode.name_key(layer))
-}
+fn is_chosen(layer: Str, keys: Set<Text>) -> Bool { keys.is_empty() or keys.has(name_key(layer)) }

@@ -1,8 +1,8 @@
 // Gathers the readings of one bin from CSV logs, whose rows may be in any order.
-import unicode
 import ./cells { Row, plain, read_rows }
 import ./conditions { Conditions, Temperature, is_no_worse }
 import ./layer { Layer, Reading, times_rise, used_life_stays_used }
+import ./names { is_blank, name_key }
 import ./policy { Policy }
 import ./wall_time { Stamp, WallTime }
 
@@ -13,7 +13,7 @@ pub data Entries { name: Text, readings: List<Reading> = [] }
 
 pub type Logbook { pub readonly by_layer: Map<Text, Entries> }
   // A layer is filed under its own name, so no two layers have the same one.
-  claim every key, entries in @by_layer { key == unicode.name_key(entries.name) }
+  claim every key, entries in @by_layer { key == name_key(entries.name) }
 
   // No row is colder than grain can be, so a failed probe's code is never charged as a reading.
   claim every _, entries in @by_layer {
@@ -22,7 +22,7 @@ pub type Logbook { pub readonly by_layer: Map<Text, Entries> }
 
 pub fn Logbook.new() -> Logbook { Logbook { by_layer: Map() } }
 
-pub fn Logbook.has_layer(self, name: Str) -> Bool { @by_layer.has(unicode.name_key(name)) }
+pub fn Logbook.has_layer(self, name: Str) -> Bool { @by_layer.has(name_key(name)) }
 
 data Columns { time: Size, layer: Size, temperature: Size, moisture: Size }
 
@@ -74,16 +74,15 @@ fn Logbook.add_rows(edit self, rows: [Row], columns: Columns) {
 fn Logbook.add(edit self, entry: Entry) {
   proved require entry.reading.conditions.temperature >= coldest
 
-  claim @rows_of(unicode.name_key(entry.layer))
-    == (old self).rows_of(unicode.name_key(entry.layer)) + [entry.reading]
+  claim @rows_of(name_key(entry.layer))
+    == (old self).rows_of(name_key(entry.layer)) + [entry.reading]
   claim every key: Text {
-    key == unicode.name_key(entry.layer) or @by_layer.get(key) == (old @by_layer).get(key)
+    key == name_key(entry.layer) or @by_layer.get(key) == (old @by_layer).get(key)
   }
 
   claim @keeps_rows_of(old self) and @has(entry)
 
-  edit entries =
-    @by_layer.get_or_insert(unicode.name_key(entry.layer), Entries { name: entry.layer })
+  edit entries = @by_layer.get_or_insert(name_key(entry.layer), Entries { name: entry.layer })
   entries.readings.push(entry.reading)
 }
 
@@ -92,7 +91,7 @@ spec fn Logbook.rows_of(self, key: Text) -> [Reading] {
 }
 
 spec fn Logbook.has(self, entry: Entry) -> Bool {
-  @rows_of(unicode.name_key(entry.layer)).has(entry.reading)
+  @rows_of(name_key(entry.layer)).has(entry.reading)
 }
 
 spec fn Logbook.keeps_rows_of(self, earlier: Logbook) -> Bool {
@@ -104,7 +103,7 @@ fn read_entry(row: Row, columns: Columns) -> Entry {
     "expected {wall_time.expected_form}, but found \"{row.cells[columns.time]}\""
   )
   layer = row.cells[columns.layer]
-  if layer.is_empty() { fail row.error("the layer has no name") }
+  if is_blank(layer) { fail row.error("the layer has no name") }
   conditions = Conditions {
     temperature: row.temperature(columns.temperature),
     moisture: row.moisture(columns.moisture),

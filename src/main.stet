@@ -4,13 +4,13 @@
 import cli
 import io
 import system
-import unicode
 import zone
 import ./assessment { assess }
 import ./cells { BadInput }
 import ./excerpt { cut_down }
 import ./life { minutes_per_day }
 import ./logbook { Logbook }
+import ./names { name_key }
 import ./policy { Policy }
 import ./report
 import ./table_file
@@ -86,7 +86,7 @@ fn run(options: Options) -> Exit {
   claim before Stdout.write(_) { assess returned _ }
   claim before assess(_, logged, _) {
     every name in options.layers {
-      any _, entries in logged.by_layer { unicode.name_key(entries.name) == unicode.name_key(name) }
+      any _, entries in logged.by_layer { name_key(entries.name) == name_key(name) }
     }
   }
 
