@@ -1151,3 +1151,69 @@ test "invisible characters and spaces in names change no figure and no exit code
     expect found.lines.map(printed_ascii) == expected.lines.map(printed_ascii)
   })
 }
+
+test "two bins in one log are refused" with scenarios {
+  log = """
+    bin,time,layer,temperature,moisture
+    North,2026-10-01 08:00,top,70,17
+    South,2026-10-01 10:00,top,40,14
+    North,2026-10-11 08:00,top,70,17
+    South,2026-10-11 10:00,top,40,14
+
+    """
+  with_example_table("", () => {
+    write_file("log", log)
+    expect report_on("2026-10-12")
+      == refused(`log:3: the logs name more than one bin: "North" and "South"`)
+  })
+}
+
+test "another log's bin is refused, though its row is too late and --layer leaves it out"
+    with scenarios {
+  with_example_table("", () => {
+    write_file("log", "bin,{header}North,2026-10-01,top,70,17\n")
+    write_file("more", "time,layer,temperature,moisture,BIN\n2026-10-20,floor,40,14,South\n")
+    expect run_command("-t table log more --as-of 2026-10-12 --layer top")
+      == refused(`more:2: the logs name more than one bin: "North" and "South"`)
+  })
+}
+
+test "a log with two bin columns is refused, and a silo column is ignored" with scenarios {
+  with_example_table("2026-10-01,top,70,17\n2026-10-02,top,40,14\n", () => {
+    unnamed = report_on("2026-10-12")
+    write_file("log", "silo,{header}North,2026-10-01,top,70,17\nSouth,2026-10-02,top,40,14\n")
+    expect report_on("2026-10-12") == unnamed
+    write_file("log", "bin,Bin,{header}North,North,2026-10-01,top,70,17\n")
+    expect report_on("2026-10-12") == refused(`log:1: there's more than one "bin" column`)
+  })
+}
+
+test "one bin may be spelled two ways, or left unnamed" with scenarios {
+  log = """
+    Bin,time,layer,temperature,moisture,note
+    North 2,2026-10-01 00:00,top,60,16,"fan on, hatch open,
+    no crust, no smell"
+    ,2026-10-06 00:00,top,60,16,
+    NORTH\u{a0}2,2026-10-11 00:00,top,60,16,"dry, level, clean, cool, quiet"
+
+    """
+  with_example_table("", () => {
+    write_file("log", log)
+    write_file("more", "{header}2026-10-01 00:00,floor,50,1\n")
+    expect run_command("-t table log more --as-of 2026-10-12") == CommandResult {
+      stdout: """
+        Safe storage life as of 2026-10-12
+
+        Layer  Life used  Days left  Runs out    Temp  Moisture  Last read
+        top        20.0%       44.0  2026-11-25    60       16%  2026-10-11
+        floor       3.2%      329.0  2027-09-06    50        1%  2026-10-01
+
+        The bin has 44.0 days left if the latest conditions hold. First to run out: top (2026-11-25).
+
+        Warnings
+        - floor: 1 reading drier than the table, on 2026-10-01. Charged as if at the table's edge.
+
+        """,
+    }
+  })
+}
