@@ -1217,3 +1217,48 @@ test "one bin may be spelled two ways, or left unnamed" with scenarios {
     }
   })
 }
+
+// A log's line, with one more cell at this position.
+fn with_cell(line: Str, position: Size, cell: Str) -> Text {
+  var cells = line.trim().split(',').map(other => Text(other))
+  cells.insert(position, cell)
+  "{cells.join(",")}\n"
+}
+
+test "logs give their usual report if their rows name one bin or none, and else no report" (
+  seed: u64,
+) with scenarios {
+  farm = farms.farm(seed)
+  var rng = random.new(seed), named = Set<Text>()
+  bins = ["North 2", "NORTH 2", "", " ", "North2", "South"]
+  (log_count, share_of_others) = (rng.between(1, 3), [0.0, 0.05, 0.5][rng.below(3)])
+  with_log("", () => {
+    var logs = List<Text>()
+    for entries in farm.entries.chunks(farm.entries.size.ceil_div(log_count)) {
+      (heading, position) = (["bin", "Bin", "BIN", "silo"][rng.below(4)], rng.below(5))
+      var text = with_cell(header, position, heading)
+      for entry in entries {
+        choice = rng.below(if rng.chance(share_of_others) { bins.size } else { 4 })
+        written = farms.lookalike(edit rng, bins[choice])
+        text.add(with_cell(entry.row(), position, "\"{written}\""))
+        if heading != "silo" and not bins[choice].is_blank() {
+          named.add(bins[choice].lower_ascii())
+        }
+      }
+
+      name = "log{logs.size}"
+      write_file(name, text)
+      logs.push(name)
+    }
+
+    write_file("table", farms.table_text(farm.grid, seed))
+    files = "-t table {logs.join(" ")}"
+    if named.size <= 1 {
+      expect_the_models_report(farm, files)
+    } else {
+      result = run_command("{files} {farm.options()}")
+      expect result.exit_code == 2 and result.stdout == ""
+      expect result.stderr.contains("more than one bin")
+    }
+  })
+}
