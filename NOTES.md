@@ -29,6 +29,7 @@
 10. A `--layer` name that's in none of the logs never gives a report.
 11. Changing only a name's invisible characters, or the kind or length of its spaces, changes no
     figure and no exit code.
+12. Rows that name different bins never give a report.
 
 ## Other rules
 - A table entry is from 0.1 to 100,000 days, with at most one decimal place.
@@ -43,6 +44,8 @@
   hide a hot reading.
 - A quoted cell may run over several lines, unless it also has as many commas as a row. Then it's
   refused, since it may be two stray quotes with readings between them.
+- The refusal of two bins names the first bin in the logs and the first that differs from it, with
+  the file and line of the second.
 - Seconds are dropped, so rows at 08:00:50 and 09:00:10 are an hour apart.
 - If several `--layer` names are in none of the logs, the message has them all.
 - Layers are listed in the order that the logs first name them.

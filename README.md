@@ -37,19 +37,24 @@ table for your own crop.
     40,300,200,90
     60,120,40,25
 
-**A log** has these four columns, in any order, and any others are ignored. Its rows can be in any
-order too. Times are on the local clock, with no zone. Give each layer a reading on the day it's
-filled, since its life is counted from its first reading. A log with no rows below its header is
-refused, since its export may have failed.
+**A log** has these four columns, in any order. Its rows can be in any order too. Times are on the
+local clock, with no zone. Give each layer a reading on the day it's filled, since its life is
+counted from its first reading. A log with no rows below its header is refused, since its export may
+have failed.
 
     time,layer,temperature,moisture
     2026-10-01,top,60,16
     2026-10-11 14:30,top,57,15.5
 
-**Names** are compared without regard to case, in the logs and for `--layer`. Invisible characters
-(Unicode's default-ignorable ones, such as U+200B) are left out. Then any run of white space counts
-as one space, or as none at either end. A layer's name with nothing left is refused, and a layer is
-shown as it was first spelled.
+**A log may also have one `bin` column,** with its heading in any case. A run whose rows name more
+than one bin is refused, in one log or across several, even if a row is later than the report. An
+empty cell names no bin. Other headings, such as `silo`, are still ignored, so two bins that are
+told apart only by such a column are read as one.
+
+**Names** of layers and bins are compared without regard to case, in the logs and for `--layer`.
+Invisible characters (Unicode's default-ignorable ones, such as U+200B) are left out. Then any run
+of white space counts as one space, or as none at either end. A name with nothing left counts as
+empty, which is refused for a layer. A layer is shown as it was first spelled.
 
 ## How time is charged
 Ten days in conditions that allow forty use a quarter of a layer's life. Where something isn't
@@ -157,6 +162,8 @@ show the right layers and figures is only tested.**
 **Charging**
 - Each row that's been read is filed under its layer. No row that's filed is below -80°, and every
   log that's accepted has a row.
+- A log is accepted only if every name in its `bin` column is empty, or the same as the first bin
+  that was named, in that log or one that was read before it.
 - Only rows that are later than the report are left out.
 - A layer's rows for one minute count as the warmest and wettest of them. So do its rows for a whole
   day, if one has a date alone.

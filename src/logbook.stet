@@ -11,7 +11,10 @@ part proofs/logbook
 // A layer's rows as they were read, and its name as it was first spelled.
 pub data Entries { name: Text, readings: List<Reading> = [] }
 
-pub type Logbook { pub readonly by_layer: Map<Text, Entries> }
+pub type Logbook {
+  pub readonly by_layer: Map<Text, Entries>,
+  bin: Text? = none,  // as written in the first row that names one
+}
   // A layer is filed under its own name, so no two layers have the same one.
   claim every key, entries in @by_layer { key == name_key(entries.name) }
 
@@ -24,7 +27,7 @@ pub fn Logbook.new() -> Logbook { Logbook { by_layer: Map() } }
 
 pub fn Logbook.has_layer(self, name: Str) -> Bool { @by_layer.has(name_key(name)) }
 
-data Columns { time: Size, layer: Size, temperature: Size, moisture: Size }
+data Columns { time: Size, layer: Size, temperature: Size, moisture: Size, bin: Size? }
 
 // In either unit. A failed probe writes a code that's below this, such as -999.
 const coldest: Temperature = -80
@@ -49,10 +52,23 @@ pub fn Logbook.add_file(edit self, text: Str) {
     }
   }
 
+  // Rows that name different bins are never both accepted, in one log or in several.
+  claim @keeps_bin_of(old self)
+  claim if succeeds {
+    any read_rows(given) returned file {
+      given == text and every column, heading in file.0.cells {
+        if heading.equals_no_case_ascii("bin") {
+          every row in file.1 { @is_for_bin_in(row, column) }
+        }
+      }
+    }
+  }
+
   (header, rows) = read_rows(text)
   columns = find_columns(header)
   if rows.is_empty() { fail header.error("the log has no rows below its header") }
   @add_rows(rows, columns)
+  if columns.bin is some(column) { @keep_to_one_bin(rows, column) }
 }
 
 fn Logbook.add_rows(edit self, rows: [Row], columns: Columns) {
@@ -69,6 +85,35 @@ fn Logbook.add_rows(edit self, rows: [Row], columns: Columns) {
 
     @add(read_entry(row, columns))
   }
+}
+
+fn Logbook.keep_to_one_bin(edit self, rows: [Row], column: Size) {
+  claim identical(@by_layer, old @by_layer) and @keeps_bin_of(old self)
+  claim if succeeds {
+    every row in rows { @is_for_bin_in(row, column) }
+  }
+
+  for row in rows {
+    name = row.cells[column]
+    if is_blank(name) { continue }
+    if @bin is some(first) {
+      if name != first and name_key(name) != name_key(first) {
+        fail row.error("the logs name more than one bin: \"{first}\" and \"{name}\"")
+      }
+    } else {
+      @bin = name
+    }
+  }
+}
+
+// The row's cell in that column names this book's bin, or none.
+spec fn Logbook.is_for_bin_in(self, row: Row, column: Int) -> Bool {
+  row.cells.get(column) is some(name)
+    and (is_blank(name) or (@bin is some(bin) and name_key(name) == name_key(bin)))
+}
+
+spec fn Logbook.keeps_bin_of(self, earlier: Logbook) -> Bool {
+  earlier.bin is none or @bin == earlier.bin
 }
 
 fn Logbook.add(edit self, entry: Entry) {
@@ -123,17 +168,28 @@ fn find_columns(header: Row) -> Columns {
     layer: find_column(header, "layer"),
     temperature: find_column(header, "temperature"),
     moisture: find_column(header, "moisture"),
+    bin: find_optional_column(header, "bin"),
   }
 }
 
 fn find_column(header: Row, name: Str) -> Size {
+  find_optional_column(header, name) else fail header.error(
+    "there's no \"{name}\" column (a log needs time, layer, temperature and moisture)"
+  )
+}
+
+fn find_optional_column(header: Row, name: Str) -> Size? {
+  claim if succeeds {
+    every column, heading in header.cells {
+      heading.equals_no_case_ascii(name) == (result == column)
+    }
+  }
+
   if header.cells.count(cell => cell.equals_no_case_ascii(name)) > 1 {
     fail header.error("there's more than one \"{name}\" column")
   }
 
-  header.cells.find_where(cell => cell.equals_no_case_ascii(name)) else fail header.error(
-    "there's no \"{name}\" column (a log needs time, layer, temperature and moisture)"
-  )
+  header.cells.find_where(cell => cell.equals_no_case_ascii(name))
 }
 
 // The layers as they were known at that time, in the order that the logs first name them.
