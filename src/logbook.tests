@@ -102,6 +102,14 @@ test "a temperature of -80 is accepted, and one below it is refused even if it's
     == "2: expected a temperature of -80 or more, but found \"{cold}\""
 }
 
+test "a moisture of 1 is accepted, and one below it is refused even if it's too late to count" {
+  expect refusal("{header}1970-01-01,top,50,{each("1", "1.0%", "0.9999999999999999")}\n")
+    == "accepted"
+  dry = each("0.9999", "0.180", ".18", "0.5 %", "0", "-0.0", "-999")
+  expect refusal("{header}{each("1970-01-01", "2026-10-31")},top,50,{dry}\n")
+    == "2: expected a moisture of 1 or more, but found \"{dry}\" (write 18 for 18%)"
+}
+
 // As when a farmer writes the date once, for all of a day's rows.
 test "a row with only some of its cells filled in isn't taken for a blank one" {
   row = each(",top,90,15", "1970-01-01,,,", ",top,,", ",,90,", ",,,15")

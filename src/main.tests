@@ -1262,3 +1262,10 @@ test "logs give their usual report if their rows name one bin or none, and else 
     }
   })
 }
+
+test "a moisture of 0.18 is refused, and not taken for dry grain" with scenarios {
+  with_example_table("2026-10-01,top,70,0.18\n", () => {
+    expect report_on("2026-10-16")
+      == refused(`log:2: expected a moisture of 1 or more, but found "0.18" (write 18 for 18%)`)
+  })
+}

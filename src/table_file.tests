@@ -13,6 +13,10 @@ test "a spreadsheet's export is read, in any order" {
   expect parse(text) == sample_table()
 }
 
+test "a heading may be drier than any log's moisture" {
+  expect parse("temp,0,0.18,14\n40,9,9,9\n").moistures == [0, 0.18, 14]
+}
+
 test "a table of the wrong shape is refused" {
   expect refusal("") == "1: the file is empty"
   expect refusal("temp,14\n") == "1: the table has no temperatures"
