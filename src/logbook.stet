@@ -23,6 +23,9 @@ pub type Logbook {
     entries.readings.all(row => row.conditions.temperature >= -80)
   }
 
+  // Nor is any drier than grain can be, as a fraction or a dead meter's 0 would be.
+  claim every _, entries in @by_layer { entries.readings.all(row => row.conditions.moisture >= 1) }
+
 pub fn Logbook.new() -> Logbook { Logbook { by_layer: Map() } }
 
 pub fn Logbook.has_layer(self, name: Str) -> Bool { @by_layer.has(name_key(name)) }
