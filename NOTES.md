@@ -37,9 +37,10 @@
   the longest life, that's under a tenth of a minute.
 - Of layers that are already spent, the worst is the one that ran out earliest. A tie goes to the
   layer that the logs name first.
-- Temperatures and moistures are rounded to four decimal places as they're read.
-- A temperature below -80 is refused even in a row that's later than the report, but not in the
-  table's headings.
+- Temperatures and moistures are rounded to four decimal places as they're read, before their limits
+  are checked.
+- A temperature below -80 or a moisture below 1 is refused even in a row that's later than the
+  report, but not in the table's headings.
 - Blank rows are skipped. Any other row that can't be read stops the run, since skipping it could
   hide a hot reading.
 - A quoted cell may run over several lines, unless it also has as many commas as a row. Then it's

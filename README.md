@@ -146,6 +146,8 @@ reading by the report's time.
   is taken for the same grain, and a cool probe hides a hot one.
 - **Leave out a failed probe's rows,** so that they count as a gap. A log with a temperature below
   -80, in either unit, is refused. A probe that fails to a likelier number, such as 0, is believed.
+- **Write a moisture as a percentage,** so 18 for 18%. A log with a moisture below 1, such as 0.18
+  or a dead meter's 0, is refused.
 - **A last line with no line end is accepted,** so a file that was cut short, with 16 for 16.8,
   isn't noticed.
 - **The worst layer is the first to run out,** even if another has used more so far.
@@ -160,8 +162,8 @@ figures and warnings that are handed over for printing. **That the printed rows 
 show the right layers and figures is only tested.**
 
 **Charging**
-- Each row that's been read is filed under its layer. No row that's filed is below -80°, and every
-  log that's accepted has a row.
+- Each row that's been read is filed under its layer. No row that's filed is below -80° or 1%
+  moisture, and every log that's accepted has a row.
 - A log is accepted only if every name in its `bin` column is empty, or the same as the first bin
   that was named, in that log or one that was read before it.
 - Only rows that are later than the report are left out.

@@ -41,23 +41,34 @@ fn could_hide_a_row(cell: Str, width: Size) -> Bool {
   cell.has('\n') and cell.count(",") >= width - 1
 }
 
-// Loggers and spreadsheets write more digits than they measure, so these two round.
+// Loggers and spreadsheets write more digits than they measure, so these round.
 pub fn Row.temperature(self, column: Size) -> Temperature {
   parse_temperature(@cells[column])
     else fail @error("expected a temperature, but found \"{@cells[column]}\"")
 }
 
 pub fn Row.moisture(self, column: Size) -> Moisture {
-  parse_moisture(@cells[column])
-    else fail @error("expected a moisture from 0 to 100, but found \"{@cells[column]}\"")
+  Moisture.of(@percent(column)) else fail @bad_moisture(column)
+}
+
+// A moisture that may still be too low, since a log and the table have different limits.
+pub fn Row.percent(self, column: Size) -> Percent {
+  claim if succeeds { result <= 100 }
+
+  if parse_percent(@cells[column]) is some(percent) and percent <= 100 { return percent }
+  fail @bad_moisture(column)
+}
+
+fn Row.bad_moisture(self, column: Size) -> BadInput {
+  @error("expected a moisture from 0 to 100, but found \"{@cells[column]}\"")
 }
 
 fn parse_temperature(cell: Str) -> Temperature? {
   Temperature.from_float(try cell.to_float(), :half_even)
 }
 
-fn parse_moisture(cell: Str) -> Moisture? {
-  Moisture.of(try Percent.from_float(try cell.trim_suffix("%").trim().to_float(), :half_even))
+fn parse_percent(cell: Str) -> Percent? {
+  Percent.from_float(try cell.trim_suffix("%").trim().to_float(), :half_even)
 }
 
 // A number without its trailing zeros.

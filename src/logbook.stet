@@ -1,6 +1,6 @@
 // Gathers the readings of one bin from CSV logs, whose rows may be in any order.
 import ./cells { Row, plain, read_rows }
-import ./conditions { Conditions, Temperature, is_no_worse }
+import ./conditions { Conditions, Percent, Temperature, is_no_worse }
 import ./layer { Layer, Reading, times_rise, used_life_stays_used }
 import ./names { is_blank, name_key }
 import ./policy { Policy }
@@ -34,6 +34,9 @@ data Columns { time: Size, layer: Size, temperature: Size, moisture: Size, bin: 
 
 // In either unit. A failed probe writes a code that's below this, such as -999.
 const coldest: Temperature = -80
+
+// Below this, a moisture is a fraction, such as 0.18 for 18%, or a dead meter's 0.
+const driest: Percent = 1
 
 // One row of a log.
 data Entry { layer: Text, reading: Reading }
@@ -121,6 +124,7 @@ spec fn Logbook.keeps_bin_of(self, earlier: Logbook) -> Bool {
 
 fn Logbook.add(edit self, entry: Entry) {
   proved require entry.reading.conditions.temperature >= coldest
+  proved require entry.reading.conditions.moisture >= driest
 
   claim @rows_of(name_key(entry.layer))
     == (old self).rows_of(name_key(entry.layer)) + [entry.reading]
@@ -152,17 +156,22 @@ fn read_entry(row: Row, columns: Columns) -> Entry {
   )
   layer = row.cells[columns.layer]
   if is_blank(layer) { fail row.error("the layer has no name") }
-  conditions = Conditions {
-    temperature: row.temperature(columns.temperature),
-    moisture: row.moisture(columns.moisture),
-  }
+  temperature = row.temperature(columns.temperature)
+  moisture = row.percent(columns.moisture)
 
-  if conditions.temperature < coldest {
+  if temperature < coldest {
     found = row.cells[columns.temperature]
     fail row.error("expected a temperature of {plain(coldest)} or more, but found \"{found}\"")
   }
 
-  Entry { layer, reading: Reading { time, conditions } }
+  if moisture < driest {
+    found = row.cells[columns.moisture]
+    fail row.error(
+      "expected a moisture of {plain(driest)} or more, but found \"{found}\" (write 18 for 18%)"
+    )
+  }
+
+  Entry { layer, reading: Reading { time, conditions: Conditions { temperature, moisture } } }
 }
 
 fn find_columns(header: Row) -> Columns {

@@ -91,7 +91,9 @@ test "a row that can't be read is refused, and not skipped" {
   expect refusal("{header}2026-10-31, ,50,15\n") == "2: the layer has no name"
   expect refusal("{header}2026-10-31,top,,15\n") == "2: expected a temperature, but found \"\""
   expect refusal("{header}2026-10-31,top,50,-1\n")
-    == "2: expected a moisture from 0 to 100, but found \"-1\""
+    == "2: expected a moisture of 1 or more, but found \"-1\" (write 18 for 18%)"
+  expect refusal("{header}2026-10-31,top,50,101\n")
+    == "2: expected a moisture from 0 to 100, but found \"101\""
   expect refusal("{header}2026-10-31,top,50,15,5\n") == "2: expected 4 cells, but found 5"
 }
 

@@ -30,6 +30,7 @@ test "a table of the wrong shape is refused" {
 
 test "a cell that isn't a sensible number is refused" {
   expect refusal("temp,101\n40,9\n") == "1: expected a moisture from 0 to 100, but found \"101\""
+  expect refusal("temp,-1\n40,9\n") == "1: expected a moisture from 0 to 100, but found \"-1\""
   expect refusal("temp,14\nnan,9\n") == "2: expected a temperature, but found \"nan\""
   days = each("", "*", "0", "-1", "0.25", "100001")
   expect refusal("temp,14\n40,{days}\n")
