@@ -1269,3 +1269,23 @@ test "a moisture of 0.18 is refused, and not taken for dry grain" with scenarios
       == refused(`log:2: expected a moisture of 1 or more, but found "0.18" (write 18 for 18%)`)
   })
 }
+
+test "a reading that wasn't counted is pointed out, though --layer leaves its layer out"
+    with scenarios {
+  rows = "2026-10-01,top,40,14\n2026-10-01,core,50,14\n2027-10-11,core,80,18\n"
+  with_example_table(rows, () => {
+    expect run_command("-t table log --as-of 2026-10-12 --layer top") == CommandResult {
+      stdout: """
+        Safe storage life as of 2026-10-12
+
+        Layer  Life used  Days left  Runs out    Temp  Moisture  Last read
+        top         1.4%      749.0  2028-10-30    40       14%  2026-10-01
+
+        The bin has 329.0 days left if the latest conditions hold. First to run out: core (2027-09-06).
+
+        """,
+      stderr: "grainlife: not shown: gaps in the log, or readings beyond the table or later than "
+        + "this report, for \"core\". Run without --layer to see them.\n",
+    }
+  })
+}
