@@ -25,12 +25,10 @@ pub fn cut_down(whole: Assessment, names: [Text]) -> Excerpt? {
       and shown.warnings == whole.warnings.filter(warning => is_asked_for(warning.layer, names))
   }
 
-  // No gap or reading beyond the table goes unmentioned, whichever layer it's in.
+  // No warning of any kind goes unmentioned, whichever layer it's in.
   claim if result is some(shown) {
     every warning in whole.warnings {
-      if warning.concern is :beyond_table(_, _) | :late_start(_) | :gap(_, _) | :overdue(_, _) {
-        shown.warnings.has(warning) or shown.doubtful.has(warning.layer)
-      }
+      shown.warnings.has(warning) or shown.doubtful.has(warning.layer)
     }
   }
 

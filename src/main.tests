@@ -1289,3 +1289,17 @@ test "a reading that wasn't counted is pointed out, though --layer leaves its la
     }
   })
 }
+
+test "with --layer, every warning is shown or has its layer named on standard error" (seed: u64)
+    with scenarios {
+  whole = Farm { ..farms.farm(seed), is_interpolated: each(false, true) }
+  with_log("", () => {
+    warnings = report_of(whole).lines.filter(line => line.starts_with("- "))
+    cut = run_command("-t table log {farms.with_names(whole, seed).options()}")
+    if cut.stderr.contains("the logs have no readings") { return }
+    for warning in warnings {
+      layer = warning.trim_prefix("- ").cut(':').0
+      expect cut.stdout.contains(warning) or cut.stderr.contains("\"{layer}\"")
+    }
+  })
+}

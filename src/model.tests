@@ -287,12 +287,13 @@ fn Farm.shows(self, layer: Str) -> Bool {
   @named.is_empty() or @named.any(name => name.equals_no_case_ascii(layer))
 }
 
-// The layers that aren't shown, but have a reading beyond the table or a gap.
+// The layers that aren't shown, but have any warning.
 pub fn Farm.doubtful(self) -> List<Text> {
-  hidden = @layers().filter(layer => not @shows(layer.name) and not layer.counted.is_empty())
-  beyond = hidden.filter(layer => not @reading_warnings(Layer { ..layer, later: [] }).is_empty())
-  with_gaps = hidden.filter(layer => not @gap_warnings(layer).is_empty())
-  Set.of((beyond + with_gaps).map(layer => layer.name)).keys()
+  hidden = @layers().filter(layer => not @shows(layer.name))
+  for_readings = hidden.filter(layer => not @reading_warnings(layer).is_empty())
+  for_gaps =
+    hidden.filter(layer => not layer.counted.is_empty() and not @gap_warnings(layer).is_empty())
+  Set.of((for_readings + for_gaps).map(layer => layer.name)).keys()
 }
 
 // The report's columns are one space apart here.
