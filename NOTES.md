@@ -1,11 +1,7 @@
 # Notes
 
 ## Open questions about the spec
-- Should `--layer` cut down the bin's verdict and the exit code too? The ticket doesn't say, and the
-  spec judges a bin by its worst layer. So both go by the whole bin (rule 6).
-- Should `--layer` say nothing of other layers' gaps and readings beyond the table? The ticket takes
-  their warnings out of the report, but the spec has them pointed out, and the verdict rests on
-  those layers too. So one line on standard error names the layers that have any (rule 4).
+None.
 
 ## Rules that must always hold
 1. Every stretch of time uses its share of a layer's life: ten days in conditions that allow forty
@@ -15,8 +11,9 @@
    can: any other row, a changed table or gap limit, or turning `--interpolate` on or off.
 3. Warmer or wetter grain never gets more days than cooler or drier grain, however small the
    difference, with `--interpolate` or without: on, between or beyond the entries, in a gap or not.
-4. Gaps in the log and readings beyond the table are pointed out, and are never free. For layers
-   that `--layer` leaves out, that's done by one line on standard error, after the report.
+4. Gaps in the log and readings beyond the table are pointed out, and are never free. With
+   `--layer`, every warning of the full report is either shown, or its layer is named on standard
+   error.
 5. The days left are what the unused share lasts if the latest conditions hold, and no more. If
    the latest reading has just today's date, the rest of today is charged like the stretch before
    it.
@@ -49,6 +46,7 @@
   the file and line of the second.
 - Seconds are dropped, so rows at 08:00:50 and 09:00:10 are an hour apart.
 - If several `--layer` names are in none of the logs, the message has them all.
+- The line on standard error lists layers in the order of their first warnings in the full report.
 - Layers are listed in the order that the logs first name them.
 - The share is shown to the nearest 0.1%, stops at 100%, and is 100% only for a spent layer. Days
   left are rounded down to a tenth.

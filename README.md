@@ -127,8 +127,9 @@ with the whole name in any case, and put quotes around a name that has spaces.
     - middle: gap in the log from 2026-10-11 to 2026-10-31 (20.0 days). The overdue time is charged one step warmer and wetter.
 
 **The bin's line and the exit code still go by the whole bin,** so the first to run out may be a
-layer that isn't shown, as it is here. If any that aren't shown have a gap, a late start or a
-reading beyond the table, one line on standard error names them, after the report.
+layer that isn't shown, as it is here. If any that aren't shown have a warning, one line on
+standard error names them, after the report. That includes a layer with no row, whose readings are
+all later than the report.
 
 A name that's in none of the logs is refused. So is a run where none of the named layers has a
 reading by the report's time.
@@ -219,8 +220,8 @@ show the right layers and figures is only tested.**
 - The figures and warnings that are picked for printing are just those of the named layers, exactly
   as they are for the full report and in the same order. With no `--layer`, all are picked.
 - A name that matches no layer that was read from the logs never gives a report.
-- If a warning of a gap or of a reading beyond the table is left out, a line goes to standard error.
-  There's no such line for readings that are later than the report.
+- If any warning is left out, its layer is among those picked for naming, and a line goes to
+  standard error. That the line has those names is only tested.
 
 **Only tested**
 - Reading the files, the options and the clock, including which times are a date alone.

@@ -10,7 +10,7 @@ pub type Excerpt {
   pub readonly whole: read Assessment,
   pub readonly outlooks: List<read Outlook>,
   pub readonly warnings: List<Warning>,
-  pub readonly doubtful: Set<Text>,  // layers left out that have a gap, or a row beyond the table
+  pub readonly doubtful: Set<Text>,  // layers left out that have a warning
 }
 
 // With no names, every layer is shown. Returns none if that leaves no row.
@@ -46,7 +46,7 @@ pub fn cut_down(whole: Assessment, names: [Text]) -> Excerpt? {
 
     if is_chosen(warning.layer, keys) {
       warnings.push(warning)
-    } else if warning.concern is not :after_report(_) {
+    } else {
       doubtful.add(warning.layer)
     }
   }

@@ -950,6 +950,8 @@ test "--layer warns of a layer that's first read after the report" with scenario
         - top: 1 reading later than this report, on 2026-10-21. Not counted.
 
         """,
+      stderr: "grainlife: not shown: gaps in the log, or readings beyond the table or later than "
+        + "this report, for \"middle\". Run without --layer to see them.\n",
     }
 
     expect run_command("-t table log --as-of 2026-10-11 --layer top")
@@ -1001,7 +1003,7 @@ test "a spent layer spends the bin, though --layer leaves it out" with scenarios
   })
 }
 
-test "gaps and readings beyond the table are pointed out, though --layer leaves their layers out"
+test "warnings are pointed out, though --layer leaves their layers out, even one with no row"
     with scenarios {
   rows = """
     2026-10-01,top,40,14
@@ -1017,8 +1019,9 @@ test "gaps and readings beyond the table are pointed out, though --layer leaves 
     result = run_command("-t table log --as-of 2026-10-18 --layer top")
     expect result.exit_code == 0 and not result.stdout.contains("Warnings")
     expect result.stderr
-      == "grainlife: not shown: gaps in the log or readings beyond the table for "
-        + "\"hot\", \"stopped\", \"late\". Run without --layer to see them.\n"
+      == "grainlife: not shown: gaps in the log, or readings beyond the table or later than this "
+        + "report, for \"hot\", \"future\", \"stopped\", \"late\". "
+        + "Run without --layer to see them.\n"
   })
 }
 

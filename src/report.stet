@@ -45,7 +45,8 @@ fn warning_line(warning: Warning, is_interpolated: Bool) -> Text {
 pub fn note(shown: Excerpt) -> Text? {
   if shown.doubtful.is_empty() { return none }
   names = shown.doubtful.map(name => "\"{name}\"").join(", ")
-  "not shown: gaps in the log or readings beyond the table for {names}. Run without --layer to see them."
+  "not shown: gaps in the log, or readings beyond the table or later than this report, "
+    + "for {names}. Run without --layer to see them."
 }
 
 // Only an interpolated report has this column.
