@@ -1306,3 +1306,13 @@ test "with --layer, every warning is shown or has its layer named on standard er
     }
   })
 }
+
+test "ditto marks don't swallow a row that's a cell short, or that follows a lone CR"
+    with scenarios {
+  hot = each("\n2026-10-11,top,80,18,\"\n", "\r2026-10-11,top,80,18,on,\"\n")
+  with_example_table("", () => {
+    write_file("log", "time,layer,temperature,moisture,fan,note\n2026-10-01,top,40,14,on,\"{hot}")
+    expect report_on("2026-10-12")
+      == refused(`log:2: a quote (") runs on to a later line, and could hide the rows in between`)
+  })
+}
