@@ -163,6 +163,52 @@ test "whatever is typed in the notes, a log is refused or has a reading for ever
   expect layers == [dated_layer_of("top", List.filled_by(4, i => (i, 50, 15)))]
 }
 
+table LineEnd | typed: Str {
+  lf          | "\n"
+  crlf        | "\r\n"
+  cr          | "\r"
+}
+
+// A row with up to three columns of notes, of which the last has a ditto mark or a word.
+type NoteCount = Int where 1 <= it <= 3
+data NotedRow { note_count: NoteCount, is_ditto: Bool, end: LineEnd }
+
+test "however short its rows are and however they end, a log is refused or has every reading" (
+  rows: [NotedRow; 3],
+) {
+  (width, position) = (each(1..=3), each(0..=4))
+  var headings: List<Text> = ["time", "layer", "temperature", "moisture"]
+  for _ in 0..width { headings.insert(position, "note") }
+  var text = "{headings.join(",")}\n"
+  for i, row in rows {
+    var cells: List<Text> = [wall_time.show(i * day), "top", "50", "15"]
+    cells.insert(position, if row.is_ditto { "\"" } else { "fan" })
+    for _ in 1..row.note_count { cells.insert(position, "on") }
+    text.add(cells.join(",") + row.end.typed)
+  }
+
+  layers = layers_on(9, [text]) catch _ { return }
+  expect layers == [dated_layer_of("top", List.filled_by(3, i => (i, 50, 15)))]
+}
+
+test "a note with a line end may have three commas and no more, however wide the log is" (
+  end: LineEnd,
+) {
+  (commas, more_columns) = (each(0..=9), ",".repeat(each(0, 1, 40)))
+  row = "1970-01-01,top,50,15,\"{",".repeat(commas)}{end.typed}\"{more_columns}\n"
+  expect refusal("time,layer,temperature,moisture,note{more_columns}\n{row}")
+    == if commas < 4 {
+      "accepted"
+    } else {
+      "2: a quote (\") runs on to a later line, and could hide the rows in between"
+    }
+}
+
+test "ditto marks for the layer are refused in a log of four columns, though they hold three commas" {
+  expect refusal("{header}1970-01-01,\",80,18\n1970-01-02,\",40,14\n")
+    == "2: a quote (\") runs on to a later line, and could hide the rows in between"
+}
+
 test "a spreadsheet's note can have quotes, commas and several lines" {
   note = each("\"\"\"\"", "\"a, b, c, d, e, f\"", "\"fan on,\nroof, hatch, door\n\nshut\"")
   expect layers_on(9, [log_with_notes([note, note], each(0..=4), "\r\n")])
