@@ -1,7 +1,13 @@
 # Notes
 
 ## Open questions about the spec
-None.
+- Should a layer's name with a line end be refused, however few commas it has? Ditto marks in the
+  `layer` column can hold just three, which is under the limit. In a log of four columns,
+  `2026-10-01,",80,18`, a lone CR and `2026-10-11,",40,14` are read as one cool row with a garbled
+  name. The same goes for a wider log, if the first marked row is short. The ticket sets the limit
+  at four and keeps every other answer, so these still give a report.
+- Does rule 11 hold for a name with four or more commas? A line end is white space, but a quoted cell
+  with both is refused. The refusal wins, since such a cell could hide a row.
 
 ## Rules that must always hold
 1. Every stretch of time uses its share of a layer's life: ten days in conditions that allow forty
@@ -40,8 +46,8 @@ None.
   report, but not in the table's headings.
 - Blank rows are skipped. Any other row that can't be read stops the run, since skipping it could
   hide a hot reading.
-- A quoted cell may run over several lines, unless it also has as many commas as a row. Then it's
-  refused, since it may be two stray quotes with readings between them.
+- The limit on a quoted cell's commas holds for headings and for the table too. In a file of four
+  columns or fewer, a cell with an LF is also refused if it has as many commas as a row.
 - The refusal of two bins names the first bin in the logs and the first that differs from it, with
   the file and line of the second.
 - Seconds are dropped, so rows at 08:00:50 and 09:00:10 are an hour apart.

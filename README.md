@@ -46,6 +46,10 @@ have failed.
     2026-10-01,top,60,16
     2026-10-11 14:30,top,57,15.5
 
+**A quoted note may have a line end, or four or more commas, but not both.** A cell with both is
+refused, however wide the log is, since it could be two ditto marks (`"`) with a row between them.
+A line end is an LF or a CR.
+
 **A log may also have one `bin` column,** with its heading in any case. A run whose rows name more
 than one bin is refused, in one log or across several, even if a row is later than the report. An
 empty cell names no bin. Other headings, such as `silo`, are still ignored, so two bins that are

@@ -36,9 +36,14 @@ pub fn read_rows(text: Str) -> (Row, List<Row>) {
 }
 
 // Two stray quotes in a column, such as ditto marks, make one cell of all that's between them. That
-// takes in a row's worth of commas, which tells it from a note that's merely on several lines.
+// takes in a comma for each of a reading's four cells, however short the rows are, which tells it
+// from a note that's merely on several lines. In a narrow file, a whole row has fewer than that.
 fn could_hide_a_row(cell: Str, width: Size) -> Bool {
-  cell.has('\n') and cell.count(",") >= width - 1
+  if cell.has('\n') {
+    cell.count(",") >= min(4, width - 1)
+  } else {
+    cell.has('\r') and cell.count(",") >= 4
+  }
 }
 
 // Loggers and spreadsheets write more digits than they measure, so these round.
