@@ -55,3 +55,19 @@ awk 'BEGIN {
 "$PROGRAM" --table table log --as-of 2027-01-01 --interpolate --layer l10 --layer L1 > some 2> err
 [ "$(grep -E '^(L[0-9]|- |The bin)' some)" = "$(grep -E '^(L10? |- L10?:|The bin)' out)" ]
 [ "$(grep -o '"L[0-9]*"' err | wc -l)" -eq 49 ]
+
+# The same log with a bin column has the same report, though every other row spells the bin another
+# way and has a zero-width space in its layer's name. One more row from another bin stops it.
+awk -F, -v OFS=, '
+  NR == 1 { print $0, "bin"; next }
+  NR > 101 && NR % 2 { $2 = $2 "\342\200\213"; print $0, "NORTH\302\2402"; next }
+  { print $0, "North 2" }
+' log > named
+"$PROGRAM" --table table named --as-of 2027-01-01 --interpolate | cmp - out
+
+echo '2027-06-01,L1,50,15,South' >> named
+code=0
+"$PROGRAM" --table table named --as-of 2027-01-01 > out 2> err || code=$?
+[ "$code" = 2 ]
+[ ! -s out ]
+grep -qF 'named:876002: the logs name more than one bin: "North 2" and "South"' err
