@@ -6,8 +6,8 @@
   `2026-10-01,",80,18`, a lone CR and `2026-10-11,",40,14` are read as one cool row with a garbled
   name. The same goes for a wider log, if the first marked row is short. The ticket sets the limit
   at four and keeps every other answer, so these still give a report.
-- Does rule 11 hold for a name with four or more commas? A line end is white space, but a quoted cell
-  with both is refused. The refusal wins, since such a cell could hide a row.
+- Does rule 11 hold for a name with four or more commas? A line end is white space, but a quoted
+  cell with both is refused. The refusal wins, since such a cell could hide a row.
 
 ## Rules that must always hold
 1. Every stretch of time uses its share of a layer's life: ten days in conditions that allow forty
@@ -45,7 +45,7 @@
 - A temperature below -80 or a moisture below 1 is refused even in a row that's later than the
   report, but not in the table's headings.
 - Blank rows are skipped. Any other row that can't be read stops the run, since skipping it could
-  hide a hot reading.
+  hide a hot reading. That includes a row with nothing but an invisible character.
 - The limit on a quoted cell's commas holds for headings and for the table too. In a file of four
   columns or fewer, a cell with an LF is also refused if it has as many commas as a row.
 - The refusal of two bins names the first bin in the logs and the first that differs from it, with

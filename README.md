@@ -169,8 +169,7 @@ show the right layers and figures is only tested.**
 **Charging**
 - Each row that's been read is filed under its layer. No row that's filed is below -80° or 1%
   moisture, and every log that's accepted has a row.
-- A log is accepted only if every name in its `bin` column is empty, or the same as the first bin
-  that was named, in that log or one that was read before it.
+- Rows that name different bins never give a report, in one log or across several.
 - Only rows that are later than the report are left out.
 - A layer's rows for one minute count as the warmest and wettest of them. So do its rows for a whole
   day, if one has a date alone.
@@ -229,7 +228,7 @@ show the right layers and figures is only tested.**
 
 **Only tested**
 - Reading the files, the options and the clock, including which times are a date alone.
-- Which names count as the same, and so that invisible characters and spaces change no figure.
+- Which names count as the same or as empty, and so that invisible characters and spaces change no figure.
 - That good files and good `--layer` names aren't refused.
 - Ties, and the order of the layers.
 - That a late start's warning reaches the report, and that no warning is a false alarm.

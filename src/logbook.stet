@@ -61,13 +61,7 @@ pub fn Logbook.add_file(edit self, text: Str) {
   // Rows that name different bins are never both accepted, in one log or in several.
   claim @keeps_bin_of(old self)
   claim if succeeds {
-    any read_rows(given) returned file {
-      given == text and every column, heading in file.0.cells {
-        if heading.equals_no_case_ascii("bin") {
-          every row in file.1 { @is_for_bin_in(row, column) }
-        }
-      }
-    }
+    read_rows(text) returns file and @is_for_bins_in(file.0, file.1)
   }
 
   (header, rows) = read_rows(text)
@@ -108,6 +102,14 @@ fn Logbook.keep_to_one_bin(edit self, rows: [Row], column: Size) {
       }
     } else {
       @bin = name
+    }
+  }
+}
+
+pub spec fn Logbook.is_for_bins_in(self, header: Row, rows: [Row]) -> Bool {
+  every column, heading in header.cells {
+    if heading.equals_no_case_ascii("bin") {
+      every row in rows { @is_for_bin_in(row, column) }
     }
   }
 }

@@ -6,7 +6,7 @@ import io
 import system
 import zone
 import ./assessment { assess }
-import ./cells { BadInput }
+import ./cells { BadInput, read_rows }
 import ./excerpt { cut_down }
 import ./life { minutes_per_day }
 import ./logbook { Logbook }
@@ -81,6 +81,13 @@ fn run(options: Options) -> Exit {
   }
 
   claim before assess(_, _, _) { Logbook.add_file.calls.size == options.logs.size }
+
+  // Rows that name different bins never give a report.
+  claim before assess(_, logged, _) {
+    every Logbook.add_file(_, text) returned _ {
+      read_rows(text) returns file and logged.is_for_bins_in(file.0, file.1)
+    }
+  }
 
   // A name that's in none of the logs never gives a report.
   claim before Stdout.write(_) { assess returned _ }
