@@ -180,7 +180,8 @@ show the right layers and figures is only tested.**
   gaps and beyond the table.
 - Without `--interpolate`, the entry that's read is the one under "How time is charged": on,
   between, below or above the entries, and for a gap. With it, the blend is the one under "Reading
-  between the entries", rounded up by less than 3 parts in 10^18 of a life for each minute.
+  between the entries", rounded up by less than 3 parts in 10^18 of a life for each minute. Over the
+  longest life, that's under a tenth of a minute.
 - With the same share used, warmer or wetter grain never gets more days, in a gap or not.
 - Grain that's exactly on an entry gets exactly that entry's days.
 - With `--interpolate`, no layer has used more, has fewer days left or runs out sooner than in the
