@@ -159,6 +159,15 @@ reading by the report's time.
 - **Grain above the table is charged at the table's shortest life,** or toward it with
   `--interpolate`. The real loss may be faster. It may also be much slower, for cold grain that's
   only too wet, or has a gap in the wettest column.
+- **A log in °C is believed against a table in °F.** So is a table on its side, if its corner says
+  "temperature".
+- **During a gap, the days left assume that readings resume.** With none, the layer can be spent
+  much sooner, since overdue time is charged faster.
+- **When the clocks go forward, rows minutes apart can count as over an hour apart.** A cool probe
+  can then hide a hot one.
+- **A second `--table`, `--as-of` or `--max-gap` replaces the first,** and nothing says so.
+- **Ditto marks in the `layer` column can still hide a row,** if there's also a short row or a lone
+  CR. The report then has a layer with a garbled name.
 
 ## What's proved, and what's tested
 The proofs are for any table and any rows, in any order, with `--interpolate` or without, and for
