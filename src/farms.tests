@@ -3,6 +3,7 @@
 import random { Rng }
 import unicode
 import ./model { Entry, Farm, Grid, day, number, start_of_day, whole_tenths }
+import ./samples { header }
 
 fn pick(edit rng: Rng, choices: [Int]) -> Int { rng.choice(choices) else panic("no choices") }
 
@@ -172,3 +173,5 @@ pub fn table_text(of: Grid, seed: u64) -> Text {
 
   text
 }
+
+pub fn log_text(entries: [Entry]) -> Text { header + entries.map(entry => entry.row()).join("") }

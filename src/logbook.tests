@@ -1,7 +1,5 @@
 import ./conditions { Percent }
-import ./samples { dated_layer_of, day, grain }
-
-const header = "time,layer,temperature,moisture\n"
+import ./samples { dated_layer_of, day, grain, header }
 
 fn layers_on(day_number: Int, files: [Str]) -> List<Layer> {
   var book = Logbook.new()

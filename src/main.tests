@@ -4,31 +4,33 @@ import time
 import server/scenarios { CommandResult, move_clock, run_command, start_command, write_file }
 import ./farms
 import ./model { Entry, Expected, Farm, Grid, day }
-import ./samples { sample_table_text }
+import ./samples { header, sample_table_text }
 
-const header = "time,layer,temperature,moisture\n"
-
-// Runs a test's commands on a machine that has the sample table, and a log with these rows.
-fn with_log(rows: Str, scene: fn()) {
-  log = "{header}{rows}"
-  scenarios.run(main, autostart: false, files: [("table", sample_table_text), ("log", log)], scene)
+// Runs a test's commands on a machine that has these files, each with its name and its text.
+fn with_files(files: [(Text, Text)], scene: fn()) {
+  disk = files.map(file => (file.0[..], file.1.bytes))
+  scenarios.run(main, autostart: false, files: disk, scene)
 }
 
-// The same with the figures of examples/table.csv.
+// The machine has the sample table in "table", and these rows below a header in "log".
+fn with_log(rows: Str, scene: fn()) {
+  with_files([("table", sample_table_text), ("log", header + rows)], scene)
+}
+
+// The figures of examples/table.csv.
+const example_table = """
+  temperature,14,15,16,17,18
+  30,1200,700,450,300,200
+  40,760,440,270,180,120
+  50,340,200,120,80,55
+  60,150,90,55,35,25
+  70,85,50,30,20,14
+  80,45,28,17,11,8
+  """
+
+// Like `with_log`, but with the example table.
 fn with_example_table(rows: Str, scene: fn()) {
-  days = """
-    temperature,14,15,16,17,18
-    30,1200,700,450,300,200
-    40,760,440,270,180,120
-    50,340,200,120,80,55
-    60,150,90,55,35,25
-    70,85,50,30,20,14
-    80,45,28,17,11,8
-    """
-  with_log(rows, () => {
-    write_file("table", days)
-    scene()
-  })
+  with_files([("table", example_table), ("log", header + rows)], scene)
 }
 
 fn report_on(as_of: Str) -> CommandResult { run_command("--table table log --as-of '{as_of}'") }
@@ -189,30 +191,74 @@ test "a late layer and a mistyped year are pointed out" with scenarios {
   })
 }
 
-// Runs the command on files that hold this farm, and compares all that it prints with the model.
-fn expect_the_models_report(farm: Farm, files: Str) {
-  now = model.moment(farm.now)
-  result = run_command("{files} {farm.options()}")
+// Runs the command once, with this farm's table, log and options. The seed shuffles the table.
+fn run_farm(farm: Farm, seed: u64) -> CommandResult {
+  run_with_logs(farm, [farms.log_text(farm.entries)], seed)
+}
+
+// The same, for a test that writes the text of the farm's logs itself.
+fn run_with_logs(farm: Farm, logs: [Text], seed: u64) -> CommandResult {
+  var files: List<(Text, Text)> = [("table", farms.table_text(farm.grid, seed))]
+  for i, log in logs { files.push(("log{i}", log)) }
+
+  var outcome: CommandResult? = none
+  with_files(files, () => {
+    outcome = run_command("-t {files.map(file => file.0).join(" ")} {farm.options()}")
+  })
+
+  outcome else panic("the command was run")
+}
+
+// The report in the model's form, with its columns one space apart.
+fn report_in(result: CommandResult) -> Expected {
+  Expected {
+    exit_code: result.exit_code,
+    lines: result.stdout.lines().map(line => line.words().list().join(" ")),
+  }
+}
+
+const no_report = Expected { exit_code: 2, lines: [] }
+
+// A spent layer has -1 days left, so that it compares as worse than any other.
+data Figures { used: F64, days_left: F64 }
+
+// What the report shows for each layer, by its name and in order.
+fn figures_in(result: CommandResult) -> Map<Text, Figures> {
+  var figures = Map<Text, Figures>()
+  for line in result.stdout.lines() {
+    [name, share, left, ..] = line.words().list() else continue
+    percent = share.strip_suffix("%") else continue
+    used = percent.to_float() else panic("that's a percentage")
+    days_left = match left {
+      "spent" => -1.0
+      "<0.1" => 0.0
+      else => left.to_float() else panic("that's a number of days")
+    }
+
+    expect not figures.has(name)
+    figures[name] = Figures { used, days_left }
+  }
+
+  figures
+}
+
+// Compares all that the command printed for this farm with the model.
+fn expect_the_models_report(farm: Farm, result: CommandResult) {
   expected = farm.expected() else {
-    expect result == refused("the logs have no readings up to {now}")
+    expect result == refused("the logs have no readings up to {model.moment(farm.now)}")
     return
   }
 
-  expect result.stdout.lines().map(line => line.words().list().join(" ")) == expected.lines
-  expect result.exit_code == expected.exit_code and result.stderr == ""
+  expect report_in(result) == expected
+  expect result.stderr == ""
 }
 
 test "any farm's report matches the model, however its logs are split" (seed: u64, split: u8)
     with scenarios {
   farm = farms.farm(seed)
-  rows = farm.entries.map(entry => entry.row())
-  at = Int(split) % (rows.size + 1)
-  logs = if at == 0 { "more" } else if at == rows.size { "log" } else { "log more" }
-  with_log(rows[..at].join(""), () => {
-    write_file("table", farms.table_text(farm.grid, seed))
-    write_file("more", header + rows[at..].join(""))
-    expect_the_models_report(farm, "-t table {logs}")
-  })
+  at = Int(split) % (farm.entries.size + 1)
+  parts = [farm.entries[..at], farm.entries[at..]].filter(rows => not rows.is_empty())
+  expect_the_models_report(farm, run_with_logs(farm, parts.map(farms.log_text), seed))
 }
 
 // A generator that only made spent bins, say, would leave the test above with little to find.
@@ -278,15 +324,9 @@ test "a crowded month's report matches the model" (
     if visits.is_empty() {
       expect report_on("2026-10-01") == refused("log:1: the log has no rows below its header")
     } else {
-      expect_the_models_report(farm, "-t table log")
+      expect_the_models_report(farm, run_command("-t table log {farm.options()}"))
     }
   })
-}
-
-fn top_share_on(number: DayNumber) -> F64 {
-  lines = report_on(model.moment(midnight(number))).stdout.lines()
-  row = lines.first_where(line => line.starts_with("top ")) else return 0.0
-  row.words().list()[1].trim_suffix("%").to_float() else panic("that's a percentage")
 }
 
 test "no new reading lowers the share that was reported, even on the same day" (
@@ -295,39 +335,24 @@ test "no new reading lowers the share that was reported, even on the same day" (
   then: DayNumber,
   now: DayNumber,
 ) with scenarios {
+  (first, second) = (min(then, now), max(then, now))
+  added = Visit { ..next, day: max(next.day, first) }
   with_log(rows_of(visits), () => {
-    before = top_share_on(min(then, now))
-    added = Visit { ..next, day: max(next.day, min(then, now)) }
+    earlier = figures_in(report_on(model.moment(midnight(first))))
     write_file("log", "{header}{rows_of(visits)}{added.entry().row()}")
-    expect top_share_on(max(then, now)) >= before
+    later = figures_in(report_on(model.moment(midnight(second))))
+    for name, was in earlier { expect later[name].used >= was.used }
   })
-}
-
-// Each layer's share in the report on this farm, by its name, and the exit code.
-fn shares_of(farm: Farm) -> (Map<Text, F64>, Int) {
-  write_file("log", header + farm.entries.map(entry => entry.row()).join(""))
-  result = run_command("-t table log {farm.options()}")
-  var shares = Map<Text, F64>()
-  for line in result.stdout.lines() {
-    if line.words().list() is [name, used, ..] and used.strip_suffix("%") is some(number) {
-      shares[name] = number.to_float() else panic("that's a percentage")
-    }
-  }
-
-  (shares, result.exit_code)
 }
 
 test "no row that's taken after a report gives life back, with its time or without" (seed: u64)
     with scenarios {
   farm = Farm { ..farms.farm(seed), is_interpolated: each(false, true) }
-  with_log("", () => {
-    write_file("table", farms.table_text(farm.grid, seed))
-    (earlier, earlier_code) = shares_of(farm)
-    (later, later_code) = shares_of(farms.carried_on(farm, seed))
-    expect earlier.is_empty() == (earlier_code == 2)
-    for name, share in earlier { expect later[name] >= share }
-    expect earlier_code != 1 or later_code == 1
-  })
+  (first, second) = (run_farm(farm, seed), run_farm(farms.carried_on(farm, seed), seed))
+  (earlier, later) = (figures_in(first), figures_in(second))
+  expect earlier.is_empty() == (first.exit_code == 2)
+  for name, was in earlier { expect later[name].used >= was.used }
+  expect first.exit_code != 1 or second.exit_code == 1
 }
 
 test "a second reading for the latest minute can raise the share, and can't lower it"
@@ -697,8 +722,8 @@ test "--interpolate follows headings that are unevenly spaced" with scenarios {
     2026-10-01 00:00,floor,5,18
 
     """
-  with_log(rows, () => {
-    write_file("table", "temperature,14,15.5,18\n-5,1000,600,250\n10,400,200,60\n15,200,100,30\n")
+  days = "temperature,14,15.5,18\n-5,1000,600,250\n10,400,200,60\n15,200,100,30\n"
+  with_files([("table", days), ("log", header + rows)], () => {
     expect run_command("-t table log --as-of 2026-10-08 --max-gap 5 --interpolate")
       == CommandResult {
         stdout: """
@@ -729,8 +754,8 @@ test "--interpolate imagines no more columns for a table that has only one" with
     2026-10-01 00:00,floor,50,13
 
     """
-  with_log(rows, () => {
-    write_file("table", "temperature,15\n40,400\n60,100\n")
+  days = "temperature,15\n40,400\n60,100\n"
+  with_files([("table", days), ("log", header + rows)], () => {
     expect interpolated_on("2026-10-11") == CommandResult {
       stdout: """
         Safe storage life as of 2026-10-11 (interpolated)
@@ -751,64 +776,33 @@ test "--interpolate imagines no more columns for a table that has only one" with
   })
 }
 
-// Writes this farm's files, and returns its report with the columns one space apart.
-fn report_of(farm: Farm) -> Expected {
-  write_file("table", farms.table_text(farm.grid, 0))
-  write_file("log", header + farm.entries.map(entry => entry.row()).join(""))
-  result = run_command("-t table log {farm.options()}")
-  Expected {
-    exit_code: result.exit_code,
-    lines: result.stdout.lines().map(line => line.words().list().join(" ")),
-  }
-}
-
 // An exact blend can end a hair past a minute, which rounding against the grain may take away. Only
 // then do the model's two reports differ.
 test "any farm's interpolated report matches the model" (seed: u64) with scenarios {
   farm = Farm { ..farms.farm(seed), is_interpolated: true }
-  with_log("", () => {
-    found = report_of(farm)
-    (some(exact), some(rounded)) = (farm.expected(), farm.expected_at_worst()) else {
-      expect found == Expected { exit_code: 2, lines: [] }
-      return
-    }
+  found = report_in(run_farm(farm, seed))
+  (some(exact), some(rounded)) = (farm.expected(), farm.expected_at_worst()) else {
+    expect found == no_report
+    return
+  }
 
-    if exact == rounded { expect found == exact }
-    expect found.exit_code == exact.exit_code or found.exit_code == rounded.exit_code
-    expect found.lines.size == exact.lines.size
-    for i, line in found.lines { expect line == exact.lines[i] or line == rounded.lines[i] }
-  })
+  if exact == rounded { expect found == exact }
+  expect found.exit_code == exact.exit_code or found.exit_code == rounded.exit_code
+  expect found.lines.size == exact.lines.size
+  for i, line in found.lines { expect line == exact.lines[i] or line == rounded.lines[i] }
 }
 
-data Figures { used: F64, days_left: F64 }
-
-// What the report on this farm shows for each layer, in order.
-fn figures_of(farm: Farm) -> List<Figures> {
-  report_of(farm).lines.filter_map(line => {
-    [_, share, left, ..] = line.words().list() else return none
-    used = try (try share.strip_suffix("%")).to_float()
-    days_left = match left {
-      "spent" => -1.0
-      "<0.1" => 0.0
-      else => left.to_float() else panic("that's a number of days")
-    }
-
-    Figures { used, days_left }
-  })
-}
-
-fn expect_no_worse(better: [Figures], worse: [Figures]) {
-  expect better.size == worse.size
-  for i, one in better {
-    expect one.used <= worse[i].used and one.days_left >= worse[i].days_left
+fn expect_no_worse(better: CommandResult, worse: CommandResult) {
+  (good, bad) = (figures_in(better), figures_in(worse))
+  expect good.keys() == bad.keys()
+  for name, one in good {
+    expect one.used <= bad[name].used and one.days_left >= bad[name].days_left
   }
 }
 
 test "--interpolate never shows more used or fewer days left" (seed: u64) with scenarios {
   farm = farms.farm(seed)
-  with_log("", () => {
-    expect_no_worse(figures_of(Farm { ..farm, is_interpolated: true }), figures_of(farm))
-  })
+  expect_no_worse(run_farm(Farm { ..farm, is_interpolated: true }, seed), run_farm(farm, seed))
 }
 
 test "with --interpolate, a warmer or wetter log never gets more days" (
@@ -821,7 +815,7 @@ test "with --interpolate, a warmer or wetter log never gets more days" (
     Entry { ..entry, temperature: entry.temperature + warmer, moisture: entry.moisture + wetter }
   })
 
-  with_log("", () => expect_no_worse(figures_of(mild), figures_of(Farm { ..mild, entries })))
+  expect_no_worse(run_farm(mild, seed), run_farm(Farm { ..mild, entries }, seed))
 }
 
 test "--layer shows just that layer, in columns that fit it" with scenarios {
@@ -1034,20 +1028,19 @@ test "the name of a layer that's left out can't send commands to the terminal" w
 
 test "any farm's report for some layers matches the model" (seed: u64) with scenarios {
   farm = farms.with_names(farms.farm(seed), seed)
-  with_log("", () => {
-    expected = farm.expected() else Expected { exit_code: 2, lines: [] }
-    expect report_of(farm) == expected
+  expected = farm.expected() else no_report
+  result = run_farm(farm, seed)
+  expect report_in(result) == expected
 
-    note = run_command("-t table log {farm.options()}").stderr
-    names = farm.doubtful().map(name => "\"{name}\"").join(", ")
-    if expected.exit_code == 2 {
-      expect note.contains("no readings")
-    } else if names.is_empty() {
-      expect note == ""
-    } else {
-      expect note.contains(" for {names}. ")
-    }
-  })
+  note = result.stderr
+  names = farm.doubtful().map(name => "\"{name}\"").join(", ")
+  if expected.exit_code == 2 {
+    expect note.contains("no readings")
+  } else if names.is_empty() {
+    expect note == ""
+  } else {
+    expect note.contains(" for {names}. ")
+  }
 }
 
 test "--layer only takes out the other layers' lines, with --interpolate or without" (seed: u64)
@@ -1057,21 +1050,19 @@ test "--layer only takes out the other layers' lines, with --interpolate or with
   others = whole.entries
     .map(entry => entry.layer)
     .filter(layer => not farm.named.any(name => name.equals_no_case_ascii(layer)))
-  with_log("", () => {
-    full = report_of(whole)
-    var lines = full.lines.filter(line => {
-      not others.any(name => line.starts_with("{name} ") or line.starts_with("- {name}: "))
-    })
-
-    // As in any report, there's no heading if there are no warnings.
-    if lines is [.., "", "Warnings"] { lines.truncate(lines.size - 2) }
-
-    if whole.entries.any(entry => entry.minute <= whole.now and not others.has(entry.layer)) {
-      expect report_of(farm) == Expected { ..full, lines }
-    } else {
-      expect report_of(farm) == Expected { exit_code: 2, lines: [] }
-    }
+  full = report_in(run_farm(whole, seed))
+  var lines = full.lines.filter(line => {
+    not others.any(name => line.starts_with("{name} ") or line.starts_with("- {name}: "))
   })
+
+  // As in any report, there's no heading if there are no warnings.
+  if lines is [.., "", "Warnings"] { lines.truncate(lines.size - 2) }
+
+  if whole.entries.any(entry => entry.minute <= whole.now and not others.has(entry.layer)) {
+    expect report_in(run_farm(farm, seed)) == Expected { ..full, lines }
+  } else {
+    expect report_in(run_farm(farm, seed)) == no_report
+  }
 }
 
 test "names that look the same are one layer" with scenarios {
@@ -1147,12 +1138,10 @@ test "invisible characters and spaces in names change no figure and no exit code
     named: plain.named.map(name => farms.lookalike(edit rng, name)),
   }
 
-  with_log("", () => {
-    found = report_of(pasted)
-    expected = plain.expected() else Expected { exit_code: 2, lines: [] }
-    expect found.exit_code == expected.exit_code
-    expect found.lines.map(printed_ascii) == expected.lines.map(printed_ascii)
-  })
+  found = report_in(run_farm(pasted, seed))
+  expected = plain.expected() else no_report
+  expect found.exit_code == expected.exit_code
+  expect found.lines.map(printed_ascii) == expected.lines.map(printed_ascii)
 }
 
 test "two bins in one log are refused" with scenarios {
@@ -1164,8 +1153,7 @@ test "two bins in one log are refused" with scenarios {
     South,2026-10-11 10:00,top,40,14
 
     """
-  with_example_table("", () => {
-    write_file("log", log)
+  with_files([("table", example_table), ("log", log)], () => {
     expect report_on("2026-10-12")
       == refused(`log:3: the logs name more than one bin: "North" and "South"`)
   })
@@ -1173,8 +1161,8 @@ test "two bins in one log are refused" with scenarios {
 
 test "another log's bin is refused, though its row is too late and --layer leaves it out"
     with scenarios {
-  with_example_table("", () => {
-    write_file("log", "bin,{header}North,2026-10-01,top,70,17\n")
+  log = "bin,{header}North,2026-10-01,top,70,17\n"
+  with_files([("table", example_table), ("log", log)], () => {
     write_file("more", "time,layer,temperature,moisture,BIN\n2026-10-20,floor,40,14,South\n")
     expect run_command("-t table log more --as-of 2026-10-12 --layer top")
       == refused(`more:2: the logs name more than one bin: "North" and "South"`)
@@ -1200,8 +1188,7 @@ test "one bin may be spelled two ways, or left unnamed" with scenarios {
     NORTH\u{a0}2,2026-10-11 00:00,top,60,16,"dry, level, clean, cool, quiet"
 
     """
-  with_example_table("", () => {
-    write_file("log", log)
+  with_files([("table", example_table), ("log", log)], () => {
     write_file("more", "{header}2026-10-01 00:00,floor,50,1\n")
     expect run_command("-t table log more --as-of 2026-10-12") == CommandResult {
       stdout: """
@@ -1235,35 +1222,27 @@ test "logs give their usual report if their rows name one bin or none, and else 
   var rng = random.new(seed), named = Set<Text>()
   bins = ["North 2", "NORTH 2", "", " ", "North2", "South"]
   (log_count, share_of_others) = (rng.between(1, 3), [0.0, 0.05, 0.5][rng.below(3)])
-  with_log("", () => {
-    var logs = List<Text>()
-    for entries in farm.entries.chunks(farm.entries.size.ceil_div(log_count)) {
-      (heading, position) = (["bin", "Bin", "BIN", "silo"][rng.below(4)], rng.below(5))
-      var text = with_cell(header, position, heading)
-      for entry in entries {
-        choice = rng.below(if rng.chance(share_of_others) { bins.size } else { 4 })
-        written = farms.lookalike(edit rng, bins[choice])
-        text.add(with_cell(entry.row(), position, "\"{written}\""))
-        if heading != "silo" and not bins[choice].is_blank() {
-          named.add(bins[choice].lower_ascii())
-        }
-      }
-
-      name = "log{logs.size}"
-      write_file(name, text)
-      logs.push(name)
+  var logs = List<Text>()
+  for entries in farm.entries.chunks(farm.entries.size.ceil_div(log_count)) {
+    (heading, position) = (["bin", "Bin", "BIN", "silo"][rng.below(4)], rng.below(5))
+    var text = with_cell(header, position, heading)
+    for entry in entries {
+      choice = rng.below(if rng.chance(share_of_others) { bins.size } else { 4 })
+      written = farms.lookalike(edit rng, bins[choice])
+      text.add(with_cell(entry.row(), position, "\"{written}\""))
+      if heading != "silo" and not bins[choice].is_blank() { named.add(bins[choice].lower_ascii()) }
     }
 
-    write_file("table", farms.table_text(farm.grid, seed))
-    files = "-t table {logs.join(" ")}"
-    if named.size <= 1 {
-      expect_the_models_report(farm, files)
-    } else {
-      result = run_command("{files} {farm.options()}")
-      expect result.exit_code == 2 and result.stdout == ""
-      expect result.stderr.contains("more than one bin")
-    }
-  })
+    logs.push(text)
+  }
+
+  result = run_with_logs(farm, logs, seed)
+  if named.size <= 1 {
+    expect_the_models_report(farm, result)
+  } else {
+    expect result.exit_code == 2 and result.stdout == ""
+    expect result.stderr.contains("more than one bin")
+  }
 }
 
 test "a moisture of 0.18 is refused, and not taken for dry grain" with scenarios {
@@ -1296,22 +1275,20 @@ test "a reading that wasn't counted is pointed out, though --layer leaves its la
 test "with --layer, every warning is shown or has its layer named on standard error" (seed: u64)
     with scenarios {
   whole = Farm { ..farms.farm(seed), is_interpolated: each(false, true) }
-  with_log("", () => {
-    warnings = report_of(whole).lines.filter(line => line.starts_with("- "))
-    cut = run_command("-t table log {farms.with_names(whole, seed).options()}")
-    if cut.stderr.contains("the logs have no readings") { return }
-    for warning in warnings {
-      layer = warning.trim_prefix("- ").cut(':').0
-      expect cut.stdout.contains(warning) or cut.stderr.contains("\"{layer}\"")
-    }
-  })
+  warnings = report_in(run_farm(whole, seed)).lines.filter(line => line.starts_with("- "))
+  cut = run_farm(farms.with_names(whole, seed), seed)
+  if cut.stderr.contains("the logs have no readings") { return }
+  for warning in warnings {
+    layer = warning.trim_prefix("- ").cut(':').0
+    expect cut.stdout.contains(warning) or cut.stderr.contains("\"{layer}\"")
+  }
 }
 
 test "ditto marks don't swallow a row that's a cell short, or that follows a lone CR"
     with scenarios {
   hot = each("\n2026-10-11,top,80,18,\"\n", "\r2026-10-11,top,80,18,on,\"\n")
-  with_example_table("", () => {
-    write_file("log", "time,layer,temperature,moisture,fan,note\n2026-10-01,top,40,14,on,\"{hot}")
+  log = "time,layer,temperature,moisture,fan,note\n2026-10-01,top,40,14,on,\"{hot}"
+  with_files([("table", example_table), ("log", log)], () => {
     expect report_on("2026-10-12")
       == refused(`log:2: a quote (") runs on to a later line, and could hide the rows in between`)
   })

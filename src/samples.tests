@@ -6,6 +6,8 @@ import ./policy { Policy }
 import ./storage_table { StorageTable }
 import ./wall_time { Stamp }
 
+pub const header = "time,layer,temperature,moisture\n"
+
 pub const sample_table_text = "temperature,14,16,18\n40,300,200,90\n60,120,40,25\n80,30,15,10\n"
 
 pub fn sample_table() -> StorageTable {
