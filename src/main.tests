@@ -1,42 +1,23 @@
-// These tests run the real main on a simulated machine.
+// These tests run the real main on a simulated machine. The ones here are about the command line
+// and its output, and end_to_end/ has a file for each of the other rules.
 import random
 import time
 import server/scenarios { CommandResult, move_clock, run_command, start_command, write_file }
 import ./farms
-import ./model { Entry, Expected, Farm, Grid, day }
-import ./samples { header, sample_table_text }
+import ./model { Entry, Expected, Farm, Grid }
+import ./samples { header }
+import ./end_to_end/farm_runs {
+  expect_the_models_report, figures_in, no_report, report_in, run_farm, run_with_logs,
+}
+import ./end_to_end/runs {
+  example_table, refused, report_on, warnings_on, with_example_table, with_log,
+}
+import ./end_to_end/visits { DayNumber, Step, Visit, midnight, rows_of }
 
 // Runs a test's commands on a machine that has these files, each with its name and its text.
-fn with_files(files: [(Text, Text)], scene: fn()) {
+pub fn with_files(files: [(Text, Text)], scene: fn()) {
   disk = files.map(file => (file.0[..], file.1.bytes))
   scenarios.run(main, autostart: false, files: disk, scene)
-}
-
-// The machine has the sample table in "table", and these rows below a header in "log".
-fn with_log(rows: Str, scene: fn()) {
-  with_files([("table", sample_table_text), ("log", header + rows)], scene)
-}
-
-// The figures of examples/table.csv.
-const example_table = """
-  temperature,14,15,16,17,18
-  30,1200,700,450,300,200
-  40,760,440,270,180,120
-  50,340,200,120,80,55
-  60,150,90,55,35,25
-  70,85,50,30,20,14
-  80,45,28,17,11,8
-  """
-
-// Like `with_log`, but with the example table.
-fn with_example_table(rows: Str, scene: fn()) {
-  with_files([("table", example_table), ("log", header + rows)], scene)
-}
-
-fn report_on(as_of: Str) -> CommandResult { run_command("--table table log --as-of '{as_of}'") }
-
-fn refused(message: Str) -> CommandResult {
-  CommandResult { exit_code: 2, stderr: "grainlife: {message}\n" }
 }
 
 test "ten days in conditions that allow forty use a quarter" with scenarios {
@@ -131,10 +112,6 @@ test "a reader that goes away ends the tool with 141" with scenarios {
   })
 }
 
-fn warnings_on(as_of: Str) -> List<Text> {
-  report_on(as_of).stdout.lines().filter(line => line.starts_with("- ")).map(line => Text(line))
-}
-
 test "a wait is a gap from the first minute past the limit" with scenarios {
   with_log("2026-10-01,top,40,14\n2026-10-15,top,40,14\n2026-10-30 00:01,top,40,14\n", () => {
     expect warnings_on("2026-11-13 00:01") == [
@@ -191,68 +168,6 @@ test "a late layer and a mistyped year are pointed out" with scenarios {
   })
 }
 
-// Runs the command once, with this farm's table, log and options. The seed shuffles the table.
-fn run_farm(farm: Farm, seed: u64) -> CommandResult {
-  run_with_logs(farm, [farms.log_text(farm.entries)], seed)
-}
-
-// The same, for a test that writes the text of the farm's logs itself.
-fn run_with_logs(farm: Farm, logs: [Text], seed: u64) -> CommandResult {
-  var files: List<(Text, Text)> = [("table", farms.table_text(farm.grid, seed))]
-  for i, log in logs { files.push(("log{i}", log)) }
-
-  var outcome: CommandResult? = none
-  with_files(files, () => {
-    outcome = run_command("-t {files.map(file => file.0).join(" ")} {farm.options()}")
-  })
-
-  outcome else panic("the command was run")
-}
-
-// The report in the model's form, with its columns one space apart.
-fn report_in(result: CommandResult) -> Expected {
-  Expected {
-    exit_code: result.exit_code,
-    lines: result.stdout.lines().map(line => line.words().list().join(" ")),
-  }
-}
-
-const no_report = Expected { exit_code: 2, lines: [] }
-
-// A spent layer has -1 days left, so that it compares as worse than any other.
-data Figures { used: F64, days_left: F64 }
-
-// What the report shows for each layer, by its name and in order.
-fn figures_in(result: CommandResult) -> Map<Text, Figures> {
-  var figures = Map<Text, Figures>()
-  for line in result.stdout.lines() {
-    [name, share, left, ..] = line.words().list() else continue
-    percent = share.strip_suffix("%") else continue
-    used = percent.to_float() else panic("that's a percentage")
-    days_left = match left {
-      "spent" => -1.0
-      "<0.1" => 0.0
-      else => left.to_float() else panic("that's a number of days")
-    }
-
-    expect not figures.has(name)
-    figures[name] = Figures { used, days_left }
-  }
-
-  figures
-}
-
-// Compares all that the command printed for this farm with the model.
-fn expect_the_models_report(farm: Farm, result: CommandResult) {
-  expected = farm.expected() else {
-    expect result == refused("the logs have no readings up to {model.moment(farm.now)}")
-    return
-  }
-
-  expect report_in(result) == expected
-  expect result.stderr == ""
-}
-
 test "any farm's report matches the model, however its logs are split" (seed: u64, split: u8)
     with scenarios {
   farm = farms.farm(seed)
@@ -286,27 +201,7 @@ test "the made-up farms reach every kind of verdict and warning" {
   }
 }
 
-// With so few days and layers, readings often share a time and layers often tie.
-type DayNumber = Int where 0 <= it <= 27
 type ShortGap = Int where 1 <= it <= 14
-
-// The temperature and the moisture are steps, which fall below, on, between and above the entries.
-type Step = Int where 0 <= it <= 6
-data Visit { is_top: Bool, day: DayNumber, is_date_alone: Bool, warmth: Step, wetness: Step }
-
-fn midnight(number: DayNumber) -> Int { (20_000 + number) * day }
-
-fn Visit.entry(self) -> Entry {
-  Entry {
-    layer: if @is_top { "top" } else { "floor" },
-    minute: midnight(@day),
-    is_date_alone: @is_date_alone,
-    temperature: 300 + 100 * @warmth,
-    moisture: 130 + 10 * @wetness,
-  }
-}
-
-fn rows_of(visits: [Visit]) -> Text { visits.map(visit => visit.entry().row()).join("") }
 
 test "a crowded month's report matches the model" (
   visits: List<Visit>,
