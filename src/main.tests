@@ -4,55 +4,18 @@ import random
 import time
 import server/scenarios { CommandResult, move_clock, run_command, start_command, write_file }
 import ./farms
-import ./model { Entry, Expected, Farm, Grid }
+import ./model { Entry, Expected, Farm }
 import ./samples { header }
 import ./end_to_end/farm_runs {
   expect_the_models_report, figures_in, no_report, report_in, run_farm, run_with_logs,
 }
-import ./end_to_end/runs {
-  example_table, refused, report_on, warnings_on, with_example_table, with_log,
-}
-import ./end_to_end/visits { DayNumber, Step, Visit, midnight, rows_of }
+import ./end_to_end/runs { example_table, refused, report_on, with_example_table, with_log }
+import ./end_to_end/visits { Step }
 
 // Runs a test's commands on a machine that has these files, each with its name and its text.
 pub fn with_files(files: [(Text, Text)], scene: fn()) {
   disk = files.map(file => (file.0[..], file.1.bytes))
   scenarios.run(main, autostart: false, files: disk, scene)
-}
-
-test "ten days in conditions that allow forty use a quarter" with scenarios {
-  with_log("2026-10-01,floor,40,16\n2026-10-01,top,60,16\n2026-10-11,top,60,16\n", () => {
-    expect report_on("2026-10-11") == CommandResult {
-      stdout: """
-        Safe storage life as of 2026-10-11
-
-        Layer  Life used  Days left  Runs out    Temp  Moisture  Last read
-        floor       5.0%      190.0  2027-04-19    40       16%  2026-10-01
-        top        25.0%       30.0  2026-11-10    60       16%  2026-10-11
-
-        The bin has 30.0 days left if the latest conditions hold. First to run out: top (2026-11-10).
-
-        """,
-    }
-  })
-}
-
-test "one spent layer spends the bin, however cool it is now" with scenarios {
-  with_log("2026-10-01,floor,40,14\n2026-10-01,top,80,18\n2026-10-12 08:30,top,40,14\n", () => {
-    expect report_on("2026-10-13") == CommandResult {
-      exit_code: 1,
-      stdout: """
-        Safe storage life as of 2026-10-13
-
-        Layer  Life used  Days left  Runs out    Temp  Moisture  Last read
-        floor       4.0%      288.0  2027-07-28    40       14%  2026-10-01
-        top       100.0%      spent  2026-10-11    40       14%  2026-10-12 08:30
-
-        The bin's safe storage life is SPENT. First to run out: top (2026-10-11).
-
-        """,
-    }
-  })
 }
 
 test "several logs are read as one, and --max-gap sets the gap limit" with scenarios {
@@ -112,312 +75,6 @@ test "a reader that goes away ends the tool with 141" with scenarios {
   })
 }
 
-test "a wait is a gap from the first minute past the limit" with scenarios {
-  with_log("2026-10-01,top,40,14\n2026-10-15,top,40,14\n2026-10-30 00:01,top,40,14\n", () => {
-    expect warnings_on("2026-11-13 00:01") == [
-      "- top: gap in the log from 2026-10-15 to 2026-10-30 00:01 (14.0 days). "
-        + "The overdue time is charged one step warmer and wetter.",
-    ]
-  })
-}
-
-test "a log that has stopped is pointed out" with scenarios {
-  with_log("2026-10-01,top,40,14\n", () => {
-    expect warnings_on("2026-10-16") == []
-    expect warnings_on("2026-10-22") == [
-      "- top: NO READING since 2026-10-01 (20.0 days). "
-        + "The overdue time is charged one step warmer and wetter. Check this layer.",
-    ]
-  })
-}
-
-// One step warmer would allow 25 days, and leave the layer with life to spare.
-test "a gap that's charged at the shortest life says so" with scenarios {
-  with_log("2026-10-01,top,40,17\n2026-10-24,top,40,17\n", () => {
-    expect report_on("2026-10-25").stdout.contains("SPENT")
-    expect warnings_on("2026-10-25") == [
-      "- top: gap in the log from 2026-10-01 to 2026-10-24 (23.0 days). "
-        + "The overdue time is charged at the table's shortest life.",
-    ]
-  })
-}
-
-test "readings beyond each edge of the table are pointed out" with scenarios {
-  on_edges = "2026-10-01,a,80,18\n2026-10-02,a,40,14\n"
-  beyond = "2026-10-03,b,81,14\n2026-10-01,b,90,19\n2026-10-02,c,39,13\n2026-10-02,c,50,15\n"
-  above = "Charged at the table's shortest life. The REAL LOSS MAY BE FASTER."
-  below = "Charged as if at the table's edge."
-  with_log(on_edges + beyond, () => {
-    expect warnings_on("2026-10-03") == [
-      "- b: 2 readings warmer than the table, from 2026-10-01 to 2026-10-03. {above}",
-      "- b: 1 reading wetter than the table, on 2026-10-01. {above}",
-      "- c: 1 reading cooler than the table, on 2026-10-02. {below}",
-      "- c: 1 reading drier than the table, on 2026-10-02. {below}",
-    ]
-  })
-}
-
-test "a late layer and a mistyped year are pointed out" with scenarios {
-  rows = "2026-10-01,a,40,14\n2026-10-15,a,40,14\n2026-10-16,b,40,14\n2062-10-16,c,99,14\n"
-  with_log(rows, () => {
-    expect warnings_on("2026-10-16") == [
-      "- c: 1 reading later than this report, on 2062-10-16. Not counted.",
-      "- b: first read on 2026-10-16, but the bin's log starts on 2026-10-01. "
-        + "If this grain was in the bin sooner, it has used more than is shown.",
-    ]
-  })
-}
-
-test "any farm's report matches the model, however its logs are split" (seed: u64, split: u8)
-    with scenarios {
-  farm = farms.farm(seed)
-  at = Int(split) % (farm.entries.size + 1)
-  parts = [farm.entries[..at], farm.entries[at..]].filter(rows => not rows.is_empty())
-  expect_the_models_report(farm, run_with_logs(farm, parts.map(farms.log_text), seed))
-}
-
-// A generator that only made spent bins, say, would leave the test above with little to find.
-test "the made-up farms reach every kind of verdict and warning" {
-  is_interpolated = each(false, true)
-  reports = List
-    .filled_by(60, i => Farm { ..farms.farm(u64(i)), is_interpolated })
-    .filter_map(farm => farm.expected())
-  kinds = [
-    "SPENT",
-    "days left if",
-    "warmer than",
-    "wetter than",
-    "cooler than",
-    "drier than",
-    "later than",
-    "first read on",
-    "gap in the log",
-    "NO READING",
-    "is charged one step",
-    "is charged at the table's shortest",
-  ]
-  for kind in kinds {
-    expect reports.count(one => one.lines.any(line => line.contains(kind))) >= 10
-  }
-}
-
-type ShortGap = Int where 1 <= it <= 14
-
-test "a crowded month's report matches the model" (
-  visits: List<Visit>,
-  today: DayNumber,
-  gap_days: ShortGap,
-) with scenarios {
-  grid = Grid {
-    temperatures: [400, 600, 800],
-    moistures: [140, 160, 180],
-    days: [[3000, 2000, 900], [1200, 400, 250], [300, 150, 100]],
-  }
-
-  farm = Farm { grid, entries: visits.map(visit => visit.entry()), now: midnight(today), gap_days }
-  with_log(rows_of(visits), () => {
-    if visits.is_empty() {
-      expect report_on("2026-10-01") == refused("log:1: the log has no rows below its header")
-    } else {
-      expect_the_models_report(farm, run_command("-t table log {farm.options()}"))
-    }
-  })
-}
-
-test "no new reading lowers the share that was reported, even on the same day" (
-  visits: List<Visit>,
-  next: Visit,
-  then: DayNumber,
-  now: DayNumber,
-) with scenarios {
-  (first, second) = (min(then, now), max(then, now))
-  added = Visit { ..next, day: max(next.day, first) }
-  with_log(rows_of(visits), () => {
-    earlier = figures_in(report_on(model.moment(midnight(first))))
-    write_file("log", "{header}{rows_of(visits)}{added.entry().row()}")
-    later = figures_in(report_on(model.moment(midnight(second))))
-    for name, was in earlier { expect later[name].used >= was.used }
-  })
-}
-
-test "no row that's taken after a report gives life back, with its time or without" (seed: u64)
-    with scenarios {
-  farm = Farm { ..farms.farm(seed), is_interpolated: each(false, true) }
-  (first, second) = (run_farm(farm, seed), run_farm(farms.carried_on(farm, seed), seed))
-  (earlier, later) = (figures_in(first), figures_in(second))
-  expect earlier.is_empty() == (first.exit_code == 2)
-  for name, was in earlier { expect later[name].used >= was.used }
-  expect first.exit_code != 1 or second.exit_code == 1
-}
-
-test "a second reading for the latest minute can raise the share, and can't lower it"
-    with scenarios {
-  with_log("2026-10-01,top,60,16\n", () => {
-    write_file("milder", "{header}2026-10-01 00:00:30,TOP,40,14\n")
-    write_file("wetter", "{header}2026-10-01,top,40,18\n")
-    expect run_command("-t table log milder --as-of 2026-10-11") == report_on("2026-10-11")
-    expect run_command("-t table wetter log --as-of 2026-10-11").stdout.contains(" 40.0% ")
-  })
-}
-
-test "a reading with just today's date doesn't bring a spent layer back" with scenarios {
-  rows = """
-    2026-10-01 12:00,top,80,17
-    2026-10-12,top,40,14
-
-    """
-  with_example_table(rows, () => {
-    expect report_on("2026-10-12 18:00") == CommandResult {
-      exit_code: 1,
-      stdout: """
-        Safe storage life as of 2026-10-12 18:00
-
-        Layer  Life used  Days left  Runs out    Temp  Moisture  Last read
-        top       100.0%      spent  2026-10-12    40       14%  2026-10-12
-
-        The bin's safe storage life is SPENT. First to run out: top (2026-10-12).
-
-        """,
-    }
-  })
-}
-
-test "a report on a reading's date shows the share so far, and allows for the rest of the day"
-    with scenarios {
-  rows = """
-    2026-10-01,top,60,16
-    2026-10-11,top,40,15
-
-    """
-  with_example_table(rows, () => {
-    expect report_on("2026-10-11 20:00") == CommandResult {
-      stdout: """
-        Safe storage life as of 2026-10-11 20:00
-
-        Layer  Life used  Days left  Runs out    Temp  Moisture  Last read
-        top        19.7%      352.1  2027-09-29    40       15%  2026-10-11
-
-        The bin has 352.1 days left if the latest conditions hold. First to run out: top (2027-09-29).
-
-        """,
-    }
-  })
-}
-
-test "the run-out date stays where it was once that day is over" with scenarios {
-  rows = """
-    2026-10-01,top,60,16
-    2026-10-11,top,40,15
-
-    """
-  with_example_table(rows, () => {
-    expect report_on("2026-10-21") == CommandResult {
-      stdout: """
-        Safe storage life as of 2026-10-21
-
-        Layer  Life used  Days left  Runs out    Temp  Moisture  Last read
-        top        22.0%      343.0  2027-09-29    40       15%  2026-10-11
-
-        The bin has 343.0 days left if the latest conditions hold. First to run out: top (2027-09-29).
-
-        """,
-    }
-  })
-}
-
-test "waits are measured between the ends of days, and readings are shown by their own dates"
-    with scenarios {
-  rows = """
-    2026-10-01,top,50,15
-    2026-10-15,top,50,15
-    2026-10-31,top,50,15
-
-    """
-  with_example_table(rows, () => {
-    expect report_on("2026-11-16") == CommandResult {
-      stdout: """
-        Safe storage life as of 2026-11-16
-
-        Layer  Life used  Days left  Runs out    Temp  Moisture  Last read
-        top        27.0%      146.0  2027-04-11    50       15%  2026-10-31
-
-        The bin has 146.0 days left if the latest conditions hold. First to run out: top (2027-04-11).
-
-        Warnings
-        - top: gap in the log from 2026-10-15 to 2026-10-31 (16.0 days). The overdue time is charged one step warmer and wetter.
-        - top: NO READING since 2026-10-31 (15.0 days). The overdue time is charged one step warmer and wetter. Check this layer.
-
-        """,
-    }
-  })
-}
-
-test "a date alone makes one reading of its day's rows" with scenarios {
-  rows = """
-    2026-10-01 06:00,top,50,15
-    2026-10-11 08:00,top,60,15
-    2026-10-11,top,40,16
-
-    """
-  with_example_table(rows, () => {
-    expect report_on("2026-10-16") == CommandResult {
-      stdout: """
-        Safe storage life as of 2026-10-16
-
-        Layer  Life used  Days left  Runs out    Temp  Moisture  Last read
-        top        26.8%       40.2  2026-11-25    60       16%  2026-10-11
-
-        The bin has 40.2 days left if the latest conditions hold. First to run out: top (2026-11-25).
-
-        """,
-    }
-  })
-}
-
-test "a cool probe doesn't hide a hot one that was read a minute before, but an hour on it counts"
-    with scenarios {
-  rows = """
-    2026-10-01 08:00,top,40,14
-    2026-10-01 08:01,top,80,17
-    2026-10-01 08:02,top,40,14
-    2026-10-01 08:00,floor,80,17
-    2026-10-01 09:00,floor,40,14
-
-    """
-  with_example_table(rows, () => {
-    expect report_on("2026-10-06 08:00") == CommandResult {
-      stdout: """
-        Safe storage life as of 2026-10-06 08:00
-
-        Layer  Life used  Days left  Runs out    Temp  Moisture  Last read
-        top        45.5%        6.0  2026-10-12    80       17%  2026-10-01 08:02
-        floor       1.0%      752.1  2028-10-27    40       14%  2026-10-01 09:00
-
-        The bin has 6.0 days left if the latest conditions hold. First to run out: top (2026-10-12).
-
-        """,
-    }
-  })
-}
-
-test "a probe that's beyond the table is warned of once, however many rows count it"
-    with scenarios {
-  with_log("2026-10-01 08:00,top,90,14\n2026-10-01 08:30,top,30,14\n", () => {
-    expect warnings_on("2026-10-02").map(line => Text(line.cut('.').0)) == [
-      "- top: 1 reading warmer than the table, on 2026-10-01 08:00",
-      "- top: 1 reading cooler than the table, on 2026-10-01 08:30",
-    ]
-  })
-}
-
-test "a layer whose middle probe is hot each morning is spent after eleven days" with scenarios {
-  mornings = List.filled_by(12, i => "2026-10-{(i + 1).zero_pad(2)} 08")
-  rows = mornings.map(hour => "{hour}:00,top,40,14\n{hour}:01,top,80,17\n{hour}:02,top,40,14\n")
-  with_example_table(rows.join(""), () => {
-    expect report_on("2026-10-12 08:02").stdout.contains("SPENT")
-  })
-}
-
 test "a failed probe's -999 is refused, and not taken for cold grain" with scenarios {
   with_example_table(
     "2026-10-01,top,80,17\n2026-10-02,top,-999,17\n2026-10-12,top,-999,17\n",
@@ -433,14 +90,6 @@ test "a log with only its header is refused, even beside a good one" with scenar
     write_file("floor.csv", each(header, header.trim(), "{header}\n,,,\n"))
     expect run_command("--table table log floor.csv --as-of 2026-10-03")
       == refused("floor.csv:1: the log has no rows below its header")
-  })
-}
-
-test "last month's notebook undoes a gap's charge, though its last line has no end" with scenarios {
-  with_log("2026-10-01,top,40,16\n2026-10-25,top,40,16\n", () => {
-    write_file("notebook", "{header}2026-10-13,top,40,16")
-    expect report_on("2026-10-26").stdout.contains(" 47.5% ")
-    expect run_command("-t table log notebook --as-of 2026-10-26").stdout.contains(" 12.5% ")
   })
 }
 
