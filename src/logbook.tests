@@ -1,3 +1,4 @@
+import ./bad_files { damaged, refusal_from }
 import ./conditions { Percent }
 import ./samples { dated_layer_of, day, grain, header }
 
@@ -7,10 +8,7 @@ fn layers_on(day_number: Int, files: [Str]) -> List<Layer> {
   book.layers_at(day_number * day)
 }
 
-fn refusal(text: Str) -> Text {
-  _ = layers_on(0, [text]) catch e { return "{e.line}: {e.message}" }
-  "accepted"
-}
+fn refusal(text: Str) -> Text { refusal_from(() => layers_on(0, [text])) }
 
 test "rows are put in order, by layer, across files" {
   newer = "{header}1970-01-03,top,50,15\n1970-01-02,floor,-4.5,14\n"
@@ -214,8 +212,6 @@ test "a spreadsheet's note can have quotes, commas and several lines" {
 }
 
 test "a damaged log is read or refused, and never panics" (position: u16, byte: u8?) {
-  var bytes = copy "{header}1970-01-01,top,50,15%\n1969-12-31 08:00,\"top\",-5.5,16\n".bytes
-  index = Int(position) % bytes.size
-  if byte is some(other) { bytes[index] = other } else { bytes.truncate(index) }
-  _ = refusal(bytes.utf8_lossy())
+  text = "{header}1970-01-01,top,50,15%\n1969-12-31 08:00,\"top\",-5.5,16\n"
+  _ = refusal(damaged(text, position, byte))
 }

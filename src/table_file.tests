@@ -1,9 +1,7 @@
+import ./bad_files { damaged, refusal_from }
 import ./samples { sample_table, sample_table_text }
 
-fn refusal(text: Str) -> Text {
-  _ = parse(text) catch e { return "{e.line}: {e.message}" }
-  "accepted"
-}
+fn refusal(text: Str) -> Text { refusal_from(() => parse(text)) }
 
 test "a grid is read" { expect parse(sample_table_text) == sample_table() }
 
@@ -45,8 +43,5 @@ test "a table in which worse grain keeps longer is refused" {
 }
 
 test "a damaged table is read or refused, and never panics" (position: u16, byte: u8?) {
-  var bytes = copy sample_table_text.bytes
-  index = Int(position) % bytes.size
-  if byte is some(other) { bytes[index] = other } else { bytes.truncate(index) }
-  _ = refusal(bytes.utf8_lossy())
+  _ = refusal(damaged(sample_table_text, position, byte))
 }
