@@ -2,16 +2,31 @@
 # Runs the built program on a year of hourly readings for 100 layers, newest first.
 set -eu
 
+# year_of_rows ORDER STEP LAYERS CELLS
+#
+# Prints a log for 2026, oldest_first or newest_first, in which each of LAYERS layers has a row every
+# STEP minutes. CELLS is awk for the cells after the time. It can use `layer`, which counts from 1,
+# and the `minute` of the day.
+year_of_rows() {
+  awk -v order="$1" -v step="$2" -v layers="$3" -v OFS=, 'BEGIN {
+    split("31 28 31 30 31 30 31 31 30 31 30 31", days)
+    for (month = 1; month <= 12; month++)
+      for (day = 1; day <= days[month]; day++)
+        dates[day_count++] = sprintf("2026-%02d-%02d", month, day)
+
+    print "time,layer,temperature,moisture"
+    last = day_count * 1440 - step
+    for (elapsed = 0; elapsed <= last; elapsed += step) {
+      at = (order == "newest_first" ? last - elapsed : elapsed)
+      minute = at % 1440
+      time = sprintf("%s %02d:%02d", dates[int(at / 1440)], minute / 60, minute % 60)
+      for (layer = 1; layer <= layers; layer++) print time, '"$4"'
+    }
+  }'
+}
+
 printf 'temperature,14,16\n40,3650,730\n60,730,365\n' > table
-awk 'BEGIN {
-  split("31 28 31 30 31 30 31 31 30 31 30 31", days)
-  print "time,layer,temperature,moisture"
-  for (month = 12; month >= 1; month--)
-    for (day = days[month]; day >= 1; day--)
-      for (hour = 23; hour >= 0; hour--)
-        for (layer = 1; layer <= 100; layer++)
-          printf "2026-%02d-%02d %02d:00,L%d,%d,14\n", month, day, hour, layer, (layer == 77 ? 60 : 40)
-}' > log
+year_of_rows newest_first 60 100 '"L" layer, (layer == 77 ? 60 : 40), 14' > log
 
 "$PROGRAM" --table table log --as-of 2027-01-01 > out
 
@@ -22,29 +37,14 @@ grep -qF 'First to run out: L77 (2028-01-01).' out
 
 # A row for every minute of the year has the most rows in each hour. The one hot probe an hour is
 # never out of sight.
-awk 'BEGIN {
-  split("31 28 31 30 31 30 31 31 30 31 30 31", days)
-  print "time,layer,temperature,moisture"
-  for (month = 1; month <= 12; month++)
-    for (day = 1; day <= days[month]; day++)
-      for (at = 0; at < 1440; at++)
-        printf "2026-%02d-%02d %02d:%02d,top,%d,14\n", month, day, at / 60, at % 60, (at % 60 ? 40 : 60)
-}' > log
+year_of_rows oldest_first 1 1 '"top", (minute % 60 ? 40 : 60), 14' > log
 
 "$PROGRAM" --table table log --as-of 2027-01-01 > out
 grep -q '^top  *50\.0%  *365\.0 ' out
 
 # A year of hourly readings for 100 layers again, none of them on an entry. Half the layers
 # use 1/4 of 1/3650, 1/730, 1/730 and 1/365 a day, and the others 1/2 of 1/730 and of 1/365.
-awk 'BEGIN {
-  split("31 28 31 30 31 30 31 31 30 31 30 31", days)
-  print "time,layer,temperature,moisture"
-  for (month = 1; month <= 12; month++)
-    for (day = 1; day <= days[month]; day++)
-      for (hour = 0; hour < 24; hour++)
-        for (layer = 1; layer <= 100; layer++)
-          printf "2026-%02d-%02d %02d:00,L%d,%s\n", month, day, hour, layer, (layer % 2 ? "50,15" : "70,13")
-}' > log
+year_of_rows oldest_first 60 100 '"L" layer, (layer % 2 ? "50,15" : "70,13")' > log
 
 "$PROGRAM" --table table log --as-of 2027-01-01 --interpolate > out
 [ "$(grep -c ' 52\.5%  *330\.2 .* 695\.2 ' out)" = 50 ]
