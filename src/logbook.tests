@@ -108,6 +108,13 @@ test "a moisture of 1 is accepted, and one below it is refused even if it's too 
     == "2: expected a moisture of 1 or more, but found \"{dry}\" (write 18 for 18%)"
 }
 
+test "of a row's two bad figures, one that's no moisture is named first, and then the temperature" {
+  expect refusal("{header}1970-01-01,top,-999,{each("101", "wet")}\n")
+    .starts_with("2: expected a moisture from 0 to 100")
+  expect refusal("{header}1970-01-01,top,-999,{each("0", "-999")}\n")
+    .starts_with("2: expected a temperature of -80 or more")
+}
+
 // As when a farmer writes the date once, for all of a day's rows.
 test "a row with only some of its cells filled in isn't taken for a blank one" {
   row = each(",top,90,15", "1970-01-01,,,", ",top,,", ",,90,", ",,,15")
@@ -203,6 +210,10 @@ test "a note with a line end may have three commas and no more, however wide the
 test "ditto marks for the layer are refused in a log of four columns, though they hold three commas" {
   expect refusal("{header}1970-01-01,\",80,18\n1970-01-02,\",40,14\n")
     == "2: a quote (\") runs on to a later line, and could hide the rows in between"
+}
+
+test "a cell with a lone CR may have three commas, even in a log of four columns" {
+  expect refusal("{header}1970-01-01,\"a,b,c,\rd\",50,15\n") == "accepted"
 }
 
 test "a spreadsheet's note can have quotes, commas and several lines" {

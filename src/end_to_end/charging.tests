@@ -3,7 +3,7 @@ import server/scenarios { CommandResult, run_command }
 import ../farms
 import ../model { Farm, Grid }
 import ./farm_runs { expect_the_models_report, run_with_logs }
-import ./runs { refused, report_on, with_log }
+import ./runs { refused, report_on, with_example_table, with_log }
 import ./visits { DayNumber, Visit, midnight, rows_of }
 
 test "ten days in conditions that allow forty use a quarter" with scenarios {
@@ -17,6 +17,51 @@ test "ten days in conditions that allow forty use a quarter" with scenarios {
         top        25.0%       30.0  2026-11-10    60       16%  2026-10-11
 
         The bin has 30.0 days left if the latest conditions hold. First to run out: top (2026-11-10).
+
+        """,
+    }
+  })
+}
+
+test "a layer with a minute left isn't shown as spent" with scenarios {
+  rows = """
+    2026-10-01 00:00,top,70,18
+
+    """
+  with_example_table(rows, () => {
+    expect report_on("2026-10-14 23:59") == CommandResult {
+      stdout: """
+        Safe storage life as of 2026-10-14 23:59
+
+        Layer  Life used  Days left  Runs out    Temp  Moisture  Last read
+        top        99.9%       <0.1  2026-10-15    70       18%  2026-10-01
+
+        The bin has <0.1 days left if the latest conditions hold. First to run out: top (2026-10-15).
+
+        """,
+    }
+  })
+}
+
+test "a spent bin names the layer that ran out first, wherever it's listed" with scenarios {
+  rows = """
+    2026-10-05 00:00,top,80,18
+    2026-10-02 00:00,core,80,18
+    2026-10-02 00:00,floor,40,14
+
+    """
+  with_example_table(rows, () => {
+    expect report_on("2026-10-14") == CommandResult {
+      exit_code: 1,
+      stdout: """
+        Safe storage life as of 2026-10-14
+
+        Layer  Life used  Days left  Runs out    Temp  Moisture  Last read
+        top       100.0%      spent  2026-10-13    80       18%  2026-10-05
+        core      100.0%      spent  2026-10-10    80       18%  2026-10-02
+        floor       1.6%      748.0  2028-10-31    40       14%  2026-10-02
+
+        The bin's safe storage life is SPENT. First to run out: core (2026-10-10).
 
         """,
     }

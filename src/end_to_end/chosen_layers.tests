@@ -246,6 +246,32 @@ test "warnings are pointed out, though --layer leaves their layers out, even one
   })
 }
 
+test "left-out layers are named in the order of their first warnings" with scenarios {
+  rows = """
+    2026-10-01 00:00,top,40,14
+    2026-10-10 00:00,top,40,14
+    2026-10-01 00:00,stopped,40,14
+    2026-10-17 00:00,late,40,14
+    2026-10-15 00:00,hot,90,14
+
+    """
+  with_example_table(rows, () => {
+    expect run_command("-t table log --as-of 2026-10-18 --layer top") == CommandResult {
+      stdout: """
+        Safe storage life as of 2026-10-18
+
+        Layer  Life used  Days left  Runs out    Temp  Moisture  Last read
+        top         2.2%      743.0  2028-10-30    40       14%  2026-10-10
+
+        The bin has 5.0 days left if the latest conditions hold. First to run out: hot (2026-10-23).
+
+        """,
+      stderr: "grainlife: not shown: gaps in the log, or readings beyond the table or later than "
+        + "this report, for \"hot\", \"stopped\", \"late\". Run without --layer to see them.\n",
+    }
+  })
+}
+
 test "a reading that wasn't counted is pointed out, though --layer leaves its layer out"
     with scenarios {
   rows = "2026-10-01,top,40,14\n2026-10-01,core,50,14\n2027-10-11,core,80,18\n"

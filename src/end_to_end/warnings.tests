@@ -1,6 +1,6 @@
 // Gaps, late starts, readings beyond the table and uncounted rows are pointed out.
-import server/scenarios
-import ./runs { report_on, warnings_on, with_log }
+import server/scenarios { CommandResult }
+import ./runs { report_on, warnings_on, with_example_table, with_log }
 
 test "a wait is a gap from the first minute past the limit" with scenarios {
   with_log("2026-10-01,top,40,14\n2026-10-15,top,40,14\n2026-10-30 00:01,top,40,14\n", () => {
@@ -44,6 +44,36 @@ test "readings beyond each edge of the table are pointed out" with scenarios {
       "- c: 1 reading cooler than the table, on 2026-10-02. {below}",
       "- c: 1 reading drier than the table, on 2026-10-02. {below}",
     ]
+  })
+}
+
+test "grain above the table, or overdue in its wettest column, is charged at the shortest life"
+    with scenarios {
+  rows = """
+    2026-09-19 00:00,floor,30,18
+    2026-10-01 00:00,wet,35,18.1
+    2026-10-01 00:00,warm,85,14
+
+    """
+  with_example_table(rows, () => {
+    expect report_on("2026-10-05") == CommandResult {
+      stdout: """
+        Safe storage life as of 2026-10-05
+
+        Layer  Life used  Days left  Runs out    Temp  Moisture  Last read
+        floor      32.0%      136.0  2027-02-18    30       18%  2026-09-19
+        wet        50.0%        4.0  2026-10-09    35     18.1%  2026-10-01
+        warm       50.0%        4.0  2026-10-09    85       14%  2026-10-01
+
+        The bin has 4.0 days left if the latest conditions hold. First to run out: wet (2026-10-09).
+
+        Warnings
+        - wet: 1 reading wetter than the table, on 2026-10-01. Charged at the table's shortest life. The REAL LOSS MAY BE FASTER.
+        - warm: 1 reading warmer than the table, on 2026-10-01. Charged at the table's shortest life. The REAL LOSS MAY BE FASTER.
+        - floor: NO READING since 2026-09-19 (16.0 days). The overdue time is charged at the table's shortest life. Check this layer.
+
+        """,
+    }
   })
 }
 
