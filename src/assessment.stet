@@ -19,20 +19,20 @@ pub type Assessment {
 
 // Returns none if the logs have no readings up to that time.
 pub fn assess(policy: Policy, book: Logbook, now: WallTime) -> Assessment? {
-  claim (result is not none) == any _, entries in book.by_layer { entries.has_started(now) }
+  claim (result is not none) == any _, history in book.by_layer { history.has_started(now) }
 
   // There's one outlook for each layer that has a row by then, and it's worked out from those rows.
   claim if result is some(found) {
     found.now == now
       and found.is_interpolated == policy.is_interpolated
-      and found.outlooks.size == book.by_layer.values().count(entries => entries.has_started(now))
-      and every _, entries in book.by_layer {
-        if entries.has_started(now) {
-          any one in found.outlooks { entries.is_summed_up_by(one.layer, now) }
+      and found.outlooks.size == book.by_layer.values().count(history => history.has_started(now))
+      and every _, history in book.by_layer {
+        if history.has_started(now) {
+          any one in found.outlooks { history.is_summed_up_by(one.layer, now) }
         }
       }
       and every one in found.outlooks {
-        any _, entries in book.by_layer { entries.is_summed_up_by(one.layer, now) }
+        any _, history in book.by_layer { history.is_summed_up_by(one.layer, now) }
       }
   }
 
@@ -50,8 +50,8 @@ pub fn assess(policy: Policy, book: Logbook, now: WallTime) -> Assessment? {
   // The warnings go by the same table and gap limit as the charges.
   claim if result is some(found) {
     every one in found.outlooks { points_out_gaps(found.warnings, one.layer, policy, now) }
-      and every _, entries in book.by_layer {
-        points_out_rows(found.warnings, entries, policy.storage, now)
+      and every _, history in book.by_layer {
+        points_out_rows(found.warnings, history, policy.storage, now)
       }
   }
 
@@ -151,10 +151,10 @@ pub proof fn interpolating_shows_no_layer_worse(
 
 // A name is shown as it was first spelled, which a new row can change, so this goes by its key.
 spec fn is_same_layer(old_book: Logbook, earlier: Layer, new_book: Logbook, later: Layer) -> Bool {
-  any key, old_rows in old_book.by_layer {
-    old_rows.name == earlier.name
-      and new_book.by_layer.get(key) is some(new_rows)
-      and new_rows.name == later.name
+  any key, old_history in old_book.by_layer {
+    old_history.name == earlier.name
+      and new_book.by_layer.get(key) is some(new_history)
+      and new_history.name == later.name
   }
 }
 
@@ -167,18 +167,16 @@ pub proof fn unmeasured_time_is_pointed_out(
   minute: WallTime,
 ) {
   require book.by_layer.has(key) and book.by_layer[key].has_started(minute) and minute < now
-  require not book.by_layer[key].readings.any(
-    row => row.time.is_recent_at(minute, policy.gap_limit)
-  )
+  require not book.by_layer[key].rows.any(row => row.time.is_recent_at(minute, policy.gap_limit))
 
   claim if assess(policy, book, now) returns outcome {
     outcome is some(found)
       and any warning in found.warnings { warning.says_unmeasured(book.by_layer[key].name, minute) }
   }
 
-  entries = book.by_layer[key]
+  history = book.by_layer[key]
   if assess(policy, book, now) returns some(found)
-      and found.outlooks.first_where(one => entries.is_summed_up_by(one.layer, now)) is some(one) {
+      and found.outlooks.first_where(one => history.is_summed_up_by(one.layer, now)) is some(one) {
     gaps_span_unmeasured_time(found.warnings, one.layer, policy, now, minute)
   }
 }

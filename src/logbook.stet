@@ -9,22 +9,20 @@ import ./wall_time { Stamp, WallTime }
 part proofs/logbook
 
 // A layer's rows as they were read, and its name as it was first spelled.
-pub data Entries { name: Text, readings: List<Reading> = [] }
+pub data History { name: Text, rows: List<Reading> = [] }
 
 pub type Logbook {
-  pub readonly by_layer: Map<Text, Entries>,
+  pub readonly by_layer: Map<Text, History>,
   bin: Text? = none,  // as written in the first row that names one
 }
   // A layer is filed under its own name, so no two layers have the same one.
-  claim every key, entries in @by_layer { key == name_key(entries.name) }
+  claim every key, history in @by_layer { key == name_key(history.name) }
 
   // No row is colder than grain can be, so a failed probe's code is never charged as a reading.
-  claim every _, entries in @by_layer {
-    entries.readings.all(row => row.conditions.temperature >= -80)
-  }
+  claim every _, history in @by_layer { history.rows.all(row => row.conditions.temperature >= -80) }
 
   // Nor is any drier than grain can be, as a fraction or a dead meter's 0 would be.
-  claim every _, entries in @by_layer { entries.readings.all(row => row.conditions.moisture >= 1) }
+  claim every _, history in @by_layer { history.rows.all(row => row.conditions.moisture >= 1) }
 
 pub fn Logbook.new() -> Logbook { Logbook { by_layer: Map() } }
 
@@ -39,7 +37,7 @@ const coldest: Temperature = -80
 const driest: Percent = 1
 
 // One row of a log.
-data Entry { layer: Text, reading: Reading }
+data LogRow { layer: Text, reading: Reading }
 
 pub fn Logbook.add_file(edit self, text: Str) {
   claim @keeps_rows_of(old self)
@@ -54,7 +52,7 @@ pub fn Logbook.add_file(edit self, text: Str) {
   // A log that's accepted has a say in the report: some row of it is in the book.
   claim if succeeds {
     any Logbook.add_rows(_, rows, columns) returned _ {
-      any row in rows { read_entry(row, columns) returns entry and @has(entry) }
+      any row in rows { parse_row(row, columns) returns logged and @has(logged) }
     }
   }
 
@@ -76,14 +74,14 @@ fn Logbook.add_rows(edit self, rows: [Row], columns: Columns) {
 
   // No row is skipped.
   claim if succeeds {
-    every row in rows { read_entry(row, columns) returns entry and @has(entry) }
+    every row in rows { parse_row(row, columns) returns logged and @has(logged) }
   }
 
   for at, row in rows {
     invariant @keeps_rows_of(old self)
-    invariant every i in 0..at { read_entry(rows[i], columns) returns entry and @has(entry) }
+    invariant every i in 0..at { parse_row(rows[i], columns) returns logged and @has(logged) }
 
-    @add(read_entry(row, columns))
+    @add(parse_row(row, columns))
   }
 }
 
@@ -124,35 +122,35 @@ spec fn Logbook.keeps_bin_of(self, earlier: Logbook) -> Bool {
   earlier.bin is none or @bin == earlier.bin
 }
 
-fn Logbook.add(edit self, entry: Entry) {
-  proved require entry.reading.conditions.temperature >= coldest
-  proved require entry.reading.conditions.moisture >= driest
+fn Logbook.add(edit self, logged: LogRow) {
+  proved require logged.reading.conditions.temperature >= coldest
+  proved require logged.reading.conditions.moisture >= driest
 
-  claim @rows_of(name_key(entry.layer))
-    == (old self).rows_of(name_key(entry.layer)) + [entry.reading]
+  claim @rows_of(name_key(logged.layer))
+    == (old self).rows_of(name_key(logged.layer)) + [logged.reading]
   claim every key: Text {
-    key == name_key(entry.layer) or @by_layer.get(key) == (old @by_layer).get(key)
+    key == name_key(logged.layer) or @by_layer.get(key) == (old @by_layer).get(key)
   }
 
-  claim @keeps_rows_of(old self) and @has(entry)
+  claim @keeps_rows_of(old self) and @has(logged)
 
-  edit entries = @by_layer.get_or_insert(name_key(entry.layer), Entries { name: entry.layer })
-  entries.readings.push(entry.reading)
+  edit history = @by_layer.get_or_insert(name_key(logged.layer), History { name: logged.layer })
+  history.rows.push(logged.reading)
 }
 
 spec fn Logbook.rows_of(self, key: Text) -> [Reading] {
-  if @by_layer.get(key) is some(entries) { entries.readings } else { [] }
+  if @by_layer.get(key) is some(history) { history.rows } else { [] }
 }
 
-spec fn Logbook.has(self, entry: Entry) -> Bool {
-  @rows_of(name_key(entry.layer)).has(entry.reading)
+spec fn Logbook.has(self, logged: LogRow) -> Bool {
+  @rows_of(name_key(logged.layer)).has(logged.reading)
 }
 
 spec fn Logbook.keeps_rows_of(self, earlier: Logbook) -> Bool {
-  every key, entries in earlier.by_layer { entries.readings.all(row => @rows_of(key).has(row)) }
+  every key, history in earlier.by_layer { history.rows.all(row => @rows_of(key).has(row)) }
 }
 
-fn read_entry(row: Row, columns: Columns) -> Entry {
+fn parse_row(row: Row, columns: Columns) -> LogRow {
   time = wall_time.parse(row.cells[columns.time]) else fail row.error(
     "expected {wall_time.expected_form}, but found \"{row.cells[columns.time]}\""
   )
@@ -173,7 +171,7 @@ fn read_entry(row: Row, columns: Columns) -> Entry {
     )
   }
 
-  Entry { layer, reading: Reading { time, conditions: Conditions { temperature, moisture } } }
+  LogRow { layer, reading: Reading { time, conditions: Conditions { temperature, moisture } } }
 }
 
 fn find_columns(header: Row) -> Columns {
@@ -209,53 +207,53 @@ fn find_optional_column(header: Row, name: Str) -> Size? {
 // The layers as they were known at that time, in the order that the logs first name them.
 pub fn Logbook.layers_at(self, now: WallTime) -> List<Layer> {
   // No layer that has a row by then is left out, and none is made up.
-  claim every _, entries in @by_layer {
-    if entries.has_started(now) {
-      any layer in result { entries.is_summed_up_by(layer, now) }
+  claim every _, history in @by_layer {
+    if history.has_started(now) {
+      any layer in result { history.is_summed_up_by(layer, now) }
     }
   }
 
   claim every layer in result {
-    any _, entries in @by_layer { entries.is_summed_up_by(layer, now) }
+    any _, history in @by_layer { history.is_summed_up_by(layer, now) }
   }
 
-  claim result.size == @by_layer.values().count(entries => entries.has_started(now))
+  claim result.size == @by_layer.values().count(history => history.has_started(now))
 
   var layers = List<Layer>()
-  for _, entries in @by_layer {
-    if entries.layer_at(now) is some(layer) { layers.push(layer) }
+  for _, history in @by_layer {
+    if history.layer_at(now) is some(layer) { layers.push(layer) }
   }
 
   layers
 }
 
-pub spec fn Entries.has_started(self, now: WallTime) -> Bool {
-  any row in @readings { row.time.start <= now }
+pub spec fn History.has_started(self, now: WallTime) -> Bool {
+  any row in @rows { row.time.start <= now }
 }
 
 // The layer has all of these rows up to that time, and nothing else.
-pub spec fn Entries.is_summed_up_by(self, layer: Layer, now: WallTime) -> Bool {
+pub spec fn History.is_summed_up_by(self, layer: Layer, now: WallTime) -> Bool {
   layer.name == @name
-    and every row in @readings {
+    and every row in @rows {
       if row.time.start <= now {
         any reading in layer.readings { reading.time.takes_in(row.time) }
       }
     }
-    and every reading in layer.readings { @add_up_to(reading, now) }
+    and every reading in layer.readings { @adds_up_to(reading, now) }
 }
 
 // The reading has the time of one of these rows, and the warmest and wettest that count toward it.
-pub spec fn Entries.add_up_to(self, reading: Reading, now: WallTime) -> Bool {
+pub spec fn History.adds_up_to(self, reading: Reading, now: WallTime) -> Bool {
   reading.time.start <= now
-    and any row in @readings { row.time == reading.time }
-    and every row in @readings {
+    and any row in @rows { row.time == reading.time }
+    and every row in @rows {
       if @counts_toward(row, reading.time, now) { is_no_worse(row.conditions, reading.conditions) }
     }
-    and any row in @readings {
+    and any row in @rows {
       @counts_toward(row, reading.time, now)
         and row.conditions.temperature == reading.conditions.temperature
     }
-    and any row in @readings {
+    and any row in @rows {
       @counts_toward(row, reading.time, now)
         and row.conditions.moisture == reading.conditions.moisture
     }
@@ -263,8 +261,8 @@ pub spec fn Entries.add_up_to(self, reading: Reading, now: WallTime) -> Bool {
 
 // A row counts toward the reading for its own minute or day, and toward that of each timed row in
 // the hour after it.
-pub spec fn Entries.counts_toward(self, row: Reading, time: Stamp, now: WallTime) -> Bool {
-  any other in @readings {
+pub spec fn History.counts_toward(self, row: Reading, time: Stamp, now: WallTime) -> Bool {
+  any other in @rows {
     other.time.start <= now
       and time.takes_in(other.time)
       and (row.time == other.time or is_in_hour_before(row.time, other.time))
@@ -311,17 +309,17 @@ spec fn is_worst_of_hour(reading: Reading, rows: [Reading]) -> Bool {
     }
 }
 
-fn Entries.layer_at(self, now: WallTime) -> Layer? {
+fn History.layer_at(self, now: WallTime) -> Layer? {
   claim never panics
   claim (result is not none) == @has_started(now)
   claim if result is some(layer) { @is_summed_up_by(layer, now) }
 
   timed = @timed_readings(now)
-  dated = @readings.filter(row => row.time.start <= now and row.time.is_date_alone)
+  dated = @rows.filter(row => row.time.start <= now and row.time.is_date_alone)
   spec pieces = timed + dated
-  readings = in_order(timed + dated)
+  readings = sort_and_merge(timed + dated)
 
-  prove every reading in readings { @add_up_to(reading, now) } by {
+  prove every reading in readings { @adds_up_to(reading, now) } by {
     merged_reading_adds_up(self, now, pieces, readings, reading)
   }
 
@@ -329,18 +327,18 @@ fn Entries.layer_at(self, now: WallTime) -> Layer? {
 }
 
 // One reading for each minute that has a timed row.
-fn Entries.timed_readings(self, now: WallTime) -> List<Reading> {
-  claim every row in @readings {
+fn History.timed_readings(self, now: WallTime) -> List<Reading> {
+  claim every row in @rows {
     if row.time.start <= now and not row.time.is_date_alone {
       any reading in result { reading.time == row.time }
     }
   }
 
-  claim every reading in result { not reading.time.is_date_alone and @add_up_to(reading, now) }
+  claim every reading in result { not reading.time.is_date_alone and @adds_up_to(reading, now) }
 
-  rows = @readings.filter(row => row.time.start <= now and not row.time.is_date_alone)
+  rows = @rows.filter(row => row.time.start <= now and not row.time.is_date_alone)
   spec written = rows
-  timed = in_order(rows)
+  timed = sort_and_merge(rows)
   var readings = List<Reading>()
   for at in 0..timed.size {
     invariant readings.size == at
@@ -371,7 +369,7 @@ fn with_hour_before(timed: [Reading], at: Size) -> Reading {
 
 // Readings for the same minute, such as those of several sensors, become one with the worst of
 // each. So do all of a day's readings, if one of them has a date alone.
-fn in_order(take rows: List<Reading>) -> List<Reading> {
+fn sort_and_merge(take rows: List<Reading>) -> List<Reading> {
   claim every i in 1..result.size { result[i - 1].time.last() < result[i].time.start }
   claim every row in old rows { is_covered(row, result) }
   claim every reading in result { comes_from(reading, old rows) }
@@ -398,14 +396,14 @@ fn in_order(take rows: List<Reading>) -> List<Reading> {
 // Whatever a later probe says, the reading that it's part of is as warm and as wet as each probe
 // that was timed under an hour before it.
 pub proof fn no_probe_is_hidden(
-  entries: Entries,
+  history: History,
   layer: Layer,
   now: WallTime,
   first: Reading,
   second: Reading,
 ) {
-  require entries.is_summed_up_by(layer, now)
-  require entries.readings.has(first) and entries.readings.has(second)
+  require history.is_summed_up_by(layer, now)
+  require history.rows.has(first) and history.rows.has(second)
   require not first.time.is_date_alone and not second.time.is_date_alone
   require first.time.start <= second.time.start <= min(first.time.start + 59, now)
 
@@ -419,37 +417,37 @@ pub proof fn no_probe_is_hidden(
 // These rows include the earlier ones, in any order. Each new one is timed from `then` on, has a
 // date alone that's that day's or later, or repeats the time of an old one. Any other is a
 // correction.
-pub spec fn Entries.follows(self, earlier: Entries, then: WallTime) -> Bool {
-  earlier.readings.all(row => @readings.has(row)) and every row in @readings {
+pub spec fn History.follows(self, earlier: History, then: WallTime) -> Bool {
+  earlier.rows.all(row => @rows.has(row)) and every row in @rows {
     row.time.start >= then
       or (row.time.is_date_alone and then - row.time.start < 24 * 60)
-      or earlier.readings.any(other => other.time == row.time)
+      or earlier.rows.any(other => other.time == row.time)
   }
 }
 
 pub spec fn Logbook.follows(self, earlier: Logbook, then: WallTime) -> Bool {
-  every key, old_rows in earlier.by_layer {
-    @by_layer.get(key) is some(new_rows) and new_rows.follows(old_rows, then)
+  every key, old_history in earlier.by_layer {
+    @by_layer.get(key) is some(new_history) and new_history.follows(old_history, then)
   }
 }
 
 // This carries `used_life_stays_used` from a layer's readings back to the rows of its log.
 pub proof fn new_rows_give_no_life_back(
   policy: Policy,
-  old_rows: Entries,
+  old_history: History,
   earlier: Layer,
   then: WallTime,
-  new_rows: Entries,
+  new_history: History,
   later: Layer,
   now: WallTime,
 ) {
-  require then <= now and new_rows.follows(old_rows, then)
-  require old_rows.is_summed_up_by(earlier, then) and new_rows.is_summed_up_by(later, now)
+  require then <= now and new_history.follows(old_history, then)
+  require old_history.is_summed_up_by(earlier, then) and new_history.is_summed_up_by(later, now)
 
   claim later.cost_until(policy, now) >= earlier.cost_until(policy, then)
   claim later.life_at(policy, now).used >= earlier.life_at(policy, then).used
 
-  old_readings_are_covered(old_rows, earlier, then, new_rows, later, now)
-  no_reading_is_filled_in(old_rows, earlier, then, new_rows, later, now)
+  old_readings_are_covered(old_history, earlier, then, new_history, later, now)
+  no_reading_is_filled_in(old_history, earlier, then, new_history, later, now)
   used_life_stays_used(policy, earlier, then, later, now)
 }

@@ -93,7 +93,7 @@ fn run(options: Options) -> Exit {
   claim before Stdout.write(_) { assess returned _ }
   claim before assess(_, logged, _) {
     every name in options.layers {
-      any _, entries in logged.by_layer { name_key(entries.name) == name_key(name) }
+      any _, history in logged.by_layer { name_key(history.name) == name_key(name) }
     }
   }
 

@@ -1,7 +1,7 @@
 // Finds what the figures can't vouch for: gaps in the log, and readings beyond the table.
 import ./conditions { Conditions }
 import ./layer { Layer, Reading }
-import ./logbook { Entries, Logbook }
+import ./logbook { History, Logbook }
 import ./policy { Policy }
 import ./storage_table { GapCharge, StorageTable }
 import ./wall_time { Stamp, WallTime }
@@ -31,10 +31,10 @@ pub data Sighting { count: Size, first: WallTime, last: WallTime }
 
 // This goes by the rows as they were read, since merging a minute's readings can hide one.
 pub fn about_readings(book: Logbook, storage: StorageTable, now: WallTime) -> List<Warning> {
-  claim every _, entries in book.by_layer { points_out_rows(result, entries, storage, now) }
+  claim every _, history in book.by_layer { points_out_rows(result, history, storage, now) }
 
   var found = List<Warning>()
-  for _, entries in book.by_layer { found.append(about_rows(entries, storage, now)) }
+  for _, history in book.by_layer { found.append(about_rows(history, storage, now)) }
   found
 }
 
@@ -42,17 +42,17 @@ pub fn about_readings(book: Logbook, storage: StorageTable, now: WallTime) -> Li
 // a warning that says so.
 pub spec fn points_out_rows(
   found: [Warning],
-  entries: Entries,
+  history: History,
   storage: StorageTable,
   now: WallTime,
 ) -> Bool {
-  every row in entries.readings {
+  every row in history.rows {
     if row.time.start > now {
-      any warning in found { warning.says_uncounted(entries.name, row.time.start) }
+      any warning in found { warning.says_uncounted(history.name, row.time.start) }
     } else {
       every edge: Edge {
         if lies_beyond(storage, edge, row.conditions) {
-          any warning in found { warning.says_beyond(entries.name, edge, row.time.start) }
+          any warning in found { warning.says_beyond(history.name, edge, row.time.start) }
         }
       }
     }
@@ -79,21 +79,21 @@ spec fn lies_beyond(storage: StorageTable, edge: Edge, conditions: Conditions) -
   }
 }
 
-fn about_rows(entries: Entries, storage: StorageTable, now: WallTime) -> List<Warning> {
-  claim points_out_rows(result, entries, storage, now)
+fn about_rows(history: History, storage: StorageTable, now: WallTime) -> List<Warning> {
+  claim points_out_rows(result, history, storage, now)
 
   var found = List<Warning>()
   for edge in Edge.all {
     if sight(
-      entries.readings,
+      history.rows,
       reading => reading.time.start <= now and is_beyond(storage, edge, reading.conditions),
     ) is some(seen) {
-      found.push(Warning { layer: entries.name, concern: :beyond_table(edge, seen) })
+      found.push(Warning { layer: history.name, concern: :beyond_table(edge, seen) })
     }
   }
 
-  if sight(entries.readings, reading => reading.time.start > now) is some(seen) {
-    found.push(Warning { layer: entries.name, concern: :after_report(seen) })
+  if sight(history.rows, reading => reading.time.start > now) is some(seen) {
+    found.push(Warning { layer: history.name, concern: :after_report(seen) })
   }
 
   found

@@ -13,13 +13,13 @@ proof fn layer_carries_on(
   require then <= now
   require new_book.follows(old_book, then)
 
-  require any _, entries in old_book.by_layer { entries.is_summed_up_by(was.layer, then) }
+  require any _, history in old_book.by_layer { history.is_summed_up_by(was.layer, then) }
   require was.layer.has_life(policy, was.life, then)
   require every one in outlooks { one.layer.has_life(policy, one.life, now) }
 
-  require every _, entries in new_book.by_layer {
-    if entries.has_started(now) {
-      any one in outlooks { entries.is_summed_up_by(one.layer, now) }
+  require every _, history in new_book.by_layer {
+    if history.has_started(now) {
+      any one in outlooks { history.is_summed_up_by(one.layer, now) }
     }
   }
 
@@ -28,13 +28,13 @@ proof fn layer_carries_on(
   }
 
   if old_book.by_layer.entry_list()
-          .first_where(entry => entry.value.is_summed_up_by(was.layer, then))
-        is some(entry)
-      and new_book.by_layer.get(entry.key) is some(new_rows) {
-    prove entry.value.has_started(then)
-    prove new_rows.follows(entry.value, then)
-    if outlooks.first_where(one => new_rows.is_summed_up_by(one.layer, now)) is some(one) {
-      new_rows_give_no_life_back(policy, entry.value, was.layer, then, new_rows, one.layer, now)
+          .first_where(filed => filed.value.is_summed_up_by(was.layer, then))
+        is some(filed)
+      and new_book.by_layer.get(filed.key) is some(new_history) {
+    prove filed.value.has_started(then)
+    prove new_history.follows(filed.value, then)
+    if outlooks.first_where(one => new_history.is_summed_up_by(one.layer, now)) is some(one) {
+      new_rows_give_no_life_back(policy, filed.value, was.layer, then, new_history, one.layer, now)
     }
   }
 }
