@@ -1,7 +1,8 @@
 // Puts together all that a report says: each layer's outlook, the bin's, and the warnings.
 import ./bin { Outlook, Outlooks }
+import ./history { new_rows_give_no_life_back }
 import ./layer { Layer }
-import ./logbook { Logbook, new_rows_give_no_life_back }
+import ./logbook { Logbook }
 import ./policy { Policy }
 import ./wall_time { WallTime }
 import ./warnings { Warning, gaps_span_unmeasured_time, points_out_gaps, points_out_rows }

@@ -1,7 +1,8 @@
 // Finds what the figures can't vouch for: gaps in the log, and readings beyond the table.
 import ./conditions { Conditions }
+import ./history { History }
 import ./layer { Layer, Reading }
-import ./logbook { History, Logbook }
+import ./logbook { Logbook }
 import ./policy { Policy }
 import ./storage_table { GapCharge, StorageTable }
 import ./wall_time { Stamp, WallTime }

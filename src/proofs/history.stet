@@ -1,5 +1,5 @@
-// The lemmas behind the claims in logbook.stet.
-part of logbook
+// The lemmas behind the claims in history.stet.
+part of history
 
 proof fn timed_reading_adds_up(
   history: History,
