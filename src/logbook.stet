@@ -1,8 +1,8 @@
-// Gathers the readings of one bin from CSV logs, whose rows may be in any order.
-import ./cells { Row, plain, read_rows }
-import ./conditions { Conditions, Percent, Temperature }
+// Files the rows of one bin's logs under their layers, and refuses any that name another bin.
+import ./cells { Row, read_rows }
 import ./history { History }
 import ./layer { Layer, Reading }
+import ./log_file { Columns, LogRow, coldest, driest, parse_row, read_log }
 import ./names { is_blank, name_key }
 import ./wall_time { WallTime }
 
@@ -22,17 +22,6 @@ pub type Logbook {
 pub fn Logbook.new() -> Logbook { Logbook { by_layer: Map() } }
 
 pub fn Logbook.has_layer(self, name: Str) -> Bool { @by_layer.has(name_key(name)) }
-
-data Columns { time: Size, layer: Size, temperature: Size, moisture: Size, bin: Size? }
-
-// In either unit. A failed probe writes a code that's below this, such as -999.
-const coldest: Temperature = -80
-
-// Below this, a moisture is a fraction, such as 0.18 for 18%, or a dead meter's 0.
-const driest: Percent = 1
-
-// One row of a log.
-data LogRow { layer: Text, reading: Reading }
 
 pub fn Logbook.add_file(edit self, text: Str) {
   claim @keeps_rows_of(old self)
@@ -57,9 +46,7 @@ pub fn Logbook.add_file(edit self, text: Str) {
     read_rows(text) returns file and @is_for_bins_in(file.0, file.1)
   }
 
-  (header, rows) = read_rows(text)
-  columns = find_columns(header)
-  if rows.is_empty() { fail header.error("the log has no rows below its header") }
+  (columns, rows) = read_log(text)
   @add_rows(rows, columns)
   if columns.bin is some(column) { @keep_to_one_bin(rows, column) }
 }
@@ -143,60 +130,6 @@ spec fn Logbook.has(self, logged: LogRow) -> Bool {
 
 spec fn Logbook.keeps_rows_of(self, earlier: Logbook) -> Bool {
   every key, history in earlier.by_layer { history.rows.all(row => @rows_of(key).has(row)) }
-}
-
-fn parse_row(row: Row, columns: Columns) -> LogRow {
-  time = wall_time.parse(row.cells[columns.time]) else fail row.error(
-    "expected {wall_time.expected_form}, but found \"{row.cells[columns.time]}\""
-  )
-  layer = row.cells[columns.layer]
-  if is_blank(layer) { fail row.error("the layer has no name") }
-  temperature = row.temperature(columns.temperature)
-  moisture = row.percent(columns.moisture)
-
-  if temperature < coldest {
-    found = row.cells[columns.temperature]
-    fail row.error("expected a temperature of {plain(coldest)} or more, but found \"{found}\"")
-  }
-
-  if moisture < driest {
-    found = row.cells[columns.moisture]
-    fail row.error(
-      "expected a moisture of {plain(driest)} or more, but found \"{found}\" (write 18 for 18%)"
-    )
-  }
-
-  LogRow { layer, reading: Reading { time, conditions: Conditions { temperature, moisture } } }
-}
-
-fn find_columns(header: Row) -> Columns {
-  Columns {
-    time: find_column(header, "time"),
-    layer: find_column(header, "layer"),
-    temperature: find_column(header, "temperature"),
-    moisture: find_column(header, "moisture"),
-    bin: find_optional_column(header, "bin"),
-  }
-}
-
-fn find_column(header: Row, name: Str) -> Size {
-  find_optional_column(header, name) else fail header.error(
-    "there's no \"{name}\" column (a log needs time, layer, temperature and moisture)"
-  )
-}
-
-fn find_optional_column(header: Row, name: Str) -> Size? {
-  claim if succeeds {
-    every column, heading in header.cells {
-      heading.equals_no_case_ascii(name) == (result == column)
-    }
-  }
-
-  if header.cells.count(cell => cell.equals_no_case_ascii(name)) > 1 {
-    fail header.error("there's more than one \"{name}\" column")
-  }
-
-  header.cells.find_where(cell => cell.equals_no_case_ascii(name))
 }
 
 // The layers as they were known at that time, in the order that the logs first name them.

@@ -1,0 +1,80 @@
+// Reads a log from CSV, whose columns may be in any order.
+import ./cells { Row, plain, read_rows }
+import ./conditions { Conditions, Percent, Temperature }
+import ./layer { Reading }
+import ./names { is_blank }
+import ./wall_time
+
+pub data Columns { time: Size, layer: Size, temperature: Size, moisture: Size, bin: Size? }
+
+// What one row of a log says.
+pub data LogRow { layer: Text, reading: Reading }
+
+// In either unit. A failed probe writes a code that's below this, such as -999.
+pub const coldest: Temperature = -80
+
+// Below this, a moisture is a fraction, such as 0.18 for 18%, or a dead meter's 0.
+pub const driest: Percent = 1
+
+// Returns where the log's columns are, and the rows below its header. A log can be very long, so
+// the caller parses those one at a time, by `parse_row`, and no second list is made.
+pub fn read_log(text: Str) -> (Columns, List<Row>) {
+  (header, rows) = read_rows(text)
+  columns = find_columns(header)
+  if rows.is_empty() { fail header.error("the log has no rows below its header") }
+  (columns, rows)
+}
+
+pub fn parse_row(row: Row, columns: Columns) -> LogRow {
+  time = wall_time.parse(row.cells[columns.time]) else fail row.error(
+    "expected {wall_time.expected_form}, but found \"{row.cells[columns.time]}\""
+  )
+  layer = row.cells[columns.layer]
+  if is_blank(layer) { fail row.error("the layer has no name") }
+  temperature = row.temperature(columns.temperature)
+  moisture = row.percent(columns.moisture)
+
+  if temperature < coldest {
+    found = row.cells[columns.temperature]
+    fail row.error("expected a temperature of {plain(coldest)} or more, but found \"{found}\"")
+  }
+
+  if moisture < driest {
+    found = row.cells[columns.moisture]
+    fail row.error(
+      "expected a moisture of {plain(driest)} or more, but found \"{found}\" (write 18 for 18%)"
+    )
+  }
+
+  LogRow { layer, reading: Reading { time, conditions: Conditions { temperature, moisture } } }
+}
+
+fn find_columns(header: Row) -> Columns {
+  Columns {
+    time: find_column(header, "time"),
+    layer: find_column(header, "layer"),
+    temperature: find_column(header, "temperature"),
+    moisture: find_column(header, "moisture"),
+    bin: find_optional_column(header, "bin"),
+  }
+}
+
+fn find_column(header: Row, name: Str) -> Size {
+  find_optional_column(header, name) else fail header.error(
+    "there's no \"{name}\" column (a log needs time, layer, temperature and moisture)"
+  )
+}
+
+fn find_optional_column(header: Row, name: Str) -> Size? {
+  claim if succeeds {
+    every column, heading in header.cells {
+      heading.equals_no_case_ascii(name) == (result == column)
+    }
+  }
+
+  if header.cells.count(cell => cell.equals_no_case_ascii(name)) > 1 {
+    fail header.error("there's more than one \"{name}\" column")
+  }
+
+  header.cells.find_where(cell => cell.equals_no_case_ascii(name))
+}
