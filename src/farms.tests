@@ -2,7 +2,7 @@
 // generated numbers would seldom land on a heading or a gap limit.
 import random { Rng }
 import unicode
-import ./model { Entry, Farm, Grid, day, number, start_of_day, whole_tenths }
+import ./model { LogRow, Farm, Grid, day, number, start_of_day, whole_tenths }
 import ./samples { header }
 
 fn pick(edit rng: Rng, choices: [Int]) -> Int { rng.choice(choices) else panic("no choices") }
@@ -63,8 +63,8 @@ fn or_near_midnight(edit rng: Rng, minute: Int) -> Int {
 }
 
 // A row that's taken in this minute, and written with its time or with just its date.
-fn entry_at(edit rng: Rng, of: Grid, layer: Str, minute: Int, is_date_alone: Bool) -> Entry {
-  Entry {
+fn row_at(edit rng: Rng, of: Grid, layer: Str, minute: Int, is_date_alone: Bool) -> LogRow {
+  LogRow {
     layer,
     minute: if is_date_alone { start_of_day(minute) } else { minute },
     is_date_alone,
@@ -81,7 +81,7 @@ pub fn farm(seed: u64) -> Farm {
 
   // Some logs cross the start of 1970, from which the program counts its minutes.
   start = pick(edit rng, [-20 * day, 20_700 * day]) + rng.below(day)
-  var entries = List<Entry>()
+  var rows = List<LogRow>()
   for name in ["Top", "floor", "core", "L1", "L10", "L2"].first_items(rng.between(1, 6)) {
     percent_of_dates = pick(edit rng, [0, 30, 100])
     var minute = start
@@ -89,41 +89,41 @@ pub fn farm(seed: u64) -> Farm {
       minute = or_near_midnight(edit rng, minute + wait(edit rng, limit))
       spelling: Text = if rng.chance(0.2) { name.upper_ascii() } else { name }
       is_date_alone = rng.below(100) < percent_of_dates
-      entries.push(entry_at(edit rng, table_of_days, spelling, minute, is_date_alone))
+      rows.push(row_at(edit rng, table_of_days, spelling, minute, is_date_alone))
 
       // More probes may follow, within the hour or just after it.
       while percent_of_dates < 100 and rng.chance(0.3) {
         minute += pick(edit rng, [rng.below(60), rng.between(59, 61)])
-        entries.push(entry_at(edit rng, table_of_days, spelling, minute, false))
+        rows.push(row_at(edit rng, table_of_days, spelling, minute, false))
       }
     }
   }
 
-  rng.shuffle(edit entries)
-  some_reading = pick(edit rng, entries.map(entry => entry.minute))
+  rng.shuffle(edit rows)
+  some_reading = pick(edit rng, rows.map(row => row.minute))
   now = some_reading + pick(edit rng, [-1, 0, wait(edit rng, limit), wait(edit rng, limit)])
-  Farm { grid: table_of_days, entries, now, gap_days }
+  Farm { grid: table_of_days, rows, now, gap_days }
 }
 
 // The same farm at a later report, with some more rows that were taken from its first report on.
 pub fn carried_on(earlier: Farm, seed: u64) -> Farm {
   var rng = random.new(~seed)
   limit = earlier.gap_days * day
-  var entries = earlier.entries
+  var rows = earlier.rows
   for _ in 0..rng.below(6) {
-    layer = earlier.entries[rng.below(earlier.entries.size)].layer
+    layer = earlier.rows[rng.below(earlier.rows.size)].layer
     minute = earlier.now + pick(edit rng, [0, wait(edit rng, limit)])
-    entries.push(entry_at(edit rng, earlier.grid, layer, minute, rng.chance(0.5)))
+    rows.push(row_at(edit rng, earlier.grid, layer, minute, rng.chance(0.5)))
   }
 
-  Farm { ..earlier, entries, now: earlier.now + pick(edit rng, [0, wait(edit rng, limit)]) }
+  Farm { ..earlier, rows, now: earlier.now + pick(edit rng, [0, wait(edit rng, limit)]) }
 }
 
 // The same farm with a few of its layers named, in any order and case, and perhaps twice.
 pub fn with_names(whole: Farm, seed: u64) -> Farm {
   var rng = random.new(~seed), named = List<Text>()
   for _ in 0..rng.between(1, 3) {
-    name = whole.entries[rng.below(whole.entries.size)].layer
+    name = whole.rows[rng.below(whole.rows.size)].layer
     named.push(if rng.chance(0.5) { name.lower_ascii() } else { name })
   }
 
@@ -174,4 +174,4 @@ pub fn table_text(of: Grid, seed: u64) -> Text {
   text
 }
 
-pub fn log_text(entries: [Entry]) -> Text { header + entries.map(entry => entry.row()).join("") }
+pub fn log_text(rows: [LogRow]) -> Text { header + rows.map(row => row.line()).join("") }

@@ -14,18 +14,18 @@ const whole_units = whole_tenths * day / 10
 pub data Grid { temperatures: List<Int>, moistures: List<Int>, days: List<List<Int>> }
 
 // With a date alone, `minute` is the first of its day.
-pub data Entry { layer: Text, minute: Int, is_date_alone: Bool, temperature: Int, moisture: Int }
+pub data LogRow { layer: Text, minute: Int, is_date_alone: Bool, temperature: Int, moisture: Int }
 
 pub data Farm {
   grid: Grid,
-  entries: List<Entry>,
+  rows: List<LogRow>,
   now: Int,
   gap_days: Int,
   is_interpolated: Bool = false,
   named: List<Text> = [],  // by --layer
 }
 
-pub fn Entry.row(self) -> Text {
+pub fn LogRow.line(self) -> Text {
   written = if @is_date_alone { date(@minute) } else { date_and_time(@minute) }
   "{written},{@layer},{number(@temperature)},{number(@moisture)}\n"
 }
@@ -63,12 +63,12 @@ fn days(minutes: Int) -> Text {
 fn least(numbers: [Int]) -> Int { numbers.min() else panic("no numbers") }
 fn most(numbers: [Int]) -> Int { numbers.max() else panic("no numbers") }
 
-// The days for the worst of these entries, read this many steps warmer and wetter, or none if
+// The days for the worst of these rows, read this many steps warmer and wetter, or none if
 // that's off the table.
-fn Grid.listed_days(self, entries: [Entry], steps: Int) -> Int? {
-  row = @temperatures.count(heading => entries.any(entry => entry.temperature > heading)) + steps
-  column = @moistures.count(heading => entries.any(entry => entry.moisture > heading)) + steps
-  if row < @temperatures.size and column < @moistures.size { @days[row][column] } else { none }
+fn Grid.listed_days(self, rows: [LogRow], steps: Int) -> Int? {
+  down = @temperatures.count(heading => rows.any(row => row.temperature > heading)) + steps
+  across = @moistures.count(heading => rows.any(row => row.moisture > heading)) + steps
+  if down < @temperatures.size and across < @moistures.size { @days[down][across] } else { none }
 }
 
 // The weights of these headings add up to this, which every step between them divides.
@@ -105,15 +105,17 @@ fn Farm.parts(self) -> Int {
 // An entry's days, or none if it's off the table, and its weight out of `parts`.
 data Ingredient { days: Int?, weight: Int }
 
-// What has any weight for the worst of these entries, read this many steps warmer and wetter.
-fn Farm.ingredients(self, entries: [Entry], steps: Int) -> List<Ingredient> {
+// What has any weight for the worst of these rows, read this many steps warmer and wetter.
+fn Farm.ingredients(self, rows: [LogRow], steps: Int) -> List<Ingredient> {
   if not @is_interpolated {
-    return [Ingredient { days: @grid.listed_days(entries, steps), weight: 1 }]
+    return [Ingredient { days: @grid.listed_days(rows, steps), weight: 1 }]
   }
 
+  warmest = most(rows.map(row => row.temperature))
+  wettest = most(rows.map(row => row.moisture))
   var found = List<Ingredient>()
-  for row, down in weights(@grid.temperatures, most(entries.map(entry => entry.temperature))) {
-    for column, across in weights(@grid.moistures, most(entries.map(entry => entry.moisture))) {
+  for row, down in weights(@grid.temperatures, warmest) {
+    for column, across in weights(@grid.moistures, wettest) {
       is_listed = row + steps < @grid.temperatures.size and column + steps < @grid.moistures.size
       found.push(Ingredient {
         days: if is_listed { @grid.days[row + steps][column + steps] } else { none },
@@ -126,47 +128,46 @@ fn Farm.ingredients(self, entries: [Entry], steps: Int) -> List<Ingredient> {
 }
 
 // What a minute uses.
-fn Farm.loss(self, entries: [Entry], steps: Int) -> i128 {
+fn Farm.loss(self, rows: [LogRow], steps: Int) -> i128 {
   shortest = least(@grid.days.map(cells => least(cells)))
-  @ingredients(entries, steps)
-    .sum(one => i128(one.weight) * (whole_tenths / (one.days else shortest)))
+  @ingredients(rows, steps).sum(one => i128(one.weight) * (whole_tenths / (one.days else shortest)))
 }
 
 fn minutes_to_use(units: i128, loss: i128) -> Int { Int((units + loss - 1) / loss) }
 
-// A layer's name, and its entries up to the report's time and after it.
-data Layer { name: Text, counted: List<Entry>, later: List<Entry> }
+// A layer's name, and its rows up to the report's time and after it.
+data Layer { name: Text, counted: List<LogRow>, later: List<LogRow> }
 
 fn Farm.layers(self) -> List<Layer> {
-  @entries.group_by(entry => entry.layer.lower_ascii()).values().map(entries => Layer {
-    name: entries[0].layer,
-    counted: entries.filter(entry => entry.minute <= @now),
-    later: entries.filter(entry => entry.minute > @now),
+  @rows.group_by(row => row.layer.lower_ascii()).values().map(rows => Layer {
+    name: rows[0].layer,
+    counted: rows.filter(row => row.minute <= @now),
+    later: rows.filter(row => row.minute > @now),
   })
 }
 
-// Entries that count as one. They're shown as `shown`, and waits are measured from and to `minute`.
-data Reading { shown: Int, minute: Int, entries: List<Entry> }
+// Rows that count as one. They're shown as `shown`, and waits are measured from and to `minute`.
+data Reading { shown: Int, minute: Int, rows: List<LogRow> }
 
-// An entry with a time also stands for the timed entries in the hour before it.
-fn Layer.stood_for_by(self, entry: Entry) -> List<Entry> {
-  if entry.is_date_alone { return [entry] }
-  @counted.filter(other => not other.is_date_alone and 0 <= entry.minute - other.minute < 60)
+// A row with a time also stands for the timed rows in the hour before it.
+fn Layer.stood_for_by(self, row: LogRow) -> List<LogRow> {
+  if row.is_date_alone { return [row] }
+  @counted.filter(other => not other.is_date_alone and 0 <= row.minute - other.minute < 60)
 }
 
 // The layer's readings, in order.
 fn Layer.readings(self) -> List<Reading> {
-  dates = @counted.filter(entry => entry.is_date_alone).map(entry => entry.minute)
-  groups = @counted.group_by(entry => {
-    midnight = start_of_day(entry.minute)
-    if dates.has(midnight) { (midnight, midnight + day) } else { (entry.minute, entry.minute) }
+  dates = @counted.filter(row => row.is_date_alone).map(row => row.minute)
+  groups = @counted.group_by(row => {
+    midnight = start_of_day(row.minute)
+    if dates.has(midnight) { (midnight, midnight + day) } else { (row.minute, row.minute) }
   })
 
   groups
-    .map((key, entries) => Reading {
+    .map((key, rows) => Reading {
       shown: key.0,
       minute: key.1,
-      entries: entries.flat_map(entry => @stood_for_by(entry)),
+      rows: rows.flat_map(row => @stood_for_by(row)),
     })
     .sorted_by(reading => reading.shown)
 }
@@ -188,9 +189,8 @@ fn Farm.forecast(self, layer: Layer, whole: i128) -> Forecast {
   for i in 1..changes.size {
     minute = changes[i - 1]
     passed = times.count(other => other <= minute)
-    around = readings[max(passed - 1, 0)..min(passed + 1, readings.size)].flat_map(
-      reading => reading.entries
-    )
+    around =
+      readings[max(passed - 1, 0)..min(passed + 1, readings.size)].flat_map(reading => reading.rows)
     is_overdue = passed > 0 and minute - times[passed - 1] >= limit
     loss = @loss(around, if is_overdue { 1 } else { 0 })
     total = used + loss * (changes[i] - minute)
@@ -199,19 +199,19 @@ fn Farm.forecast(self, layer: Layer, whole: i128) -> Forecast {
     if changes[i] <= @now { used_by_now = used }
   }
 
-  end = spent_at else (horizon + minutes_to_use(whole - used, @loss(latest.entries, 0)))
+  end = spent_at else (horizon + minutes_to_use(whole - used, @loss(latest.rows, 0)))
   is_spent = used_by_now >= whole
   share = tenths(Int(min((used_by_now * 1000 + whole / 2) / whole, 999)))
   var cells: List<Text> = [
     layer.name,
     if is_spent { "100.0% spent" } else { "{share}% {days(end - @now)}" },
     date(end),
-    number(most(latest.entries.map(entry => entry.temperature))),
-    "{number(most(latest.entries.map(entry => entry.moisture)))}%",
+    number(most(latest.rows.map(row => row.temperature))),
+    "{number(most(latest.rows.map(row => row.moisture)))}%",
   ]
 
   if @is_interpolated {
-    cells.push(days(minutes_to_use(whole, @loss(latest.entries, 0))))
+    cells.push(days(minutes_to_use(whole, @loss(latest.rows, 0))))
   }
 
   cells.push(moment(latest.shown))
@@ -226,21 +226,25 @@ fn Farm.reading_warnings(self, layer: Layer) -> List<Text> {
   }
 
   below = "Charged as if at the table's edge."
-  (rows, columns) = (@grid.temperatures, @grid.moistures)
+  (temperatures, moistures) = (@grid.temperatures, @grid.moistures)
   kinds = [
-    (layer.counted.filter(entry => entry.temperature > most(rows)), "warmer than the table", above),
-    (layer.counted.filter(entry => entry.moisture > most(columns)), "wetter than the table", above),
     (
-      layer.counted.filter(entry => entry.temperature < least(rows)),
+      layer.counted.filter(row => row.temperature > most(temperatures)),
+      "warmer than the table",
+      above,
+    ),
+    (layer.counted.filter(row => row.moisture > most(moistures)), "wetter than the table", above),
+    (
+      layer.counted.filter(row => row.temperature < least(temperatures)),
       "cooler than the table",
       below,
     ),
-    (layer.counted.filter(entry => entry.moisture < least(columns)), "drier than the table", below),
+    (layer.counted.filter(row => row.moisture < least(moistures)), "drier than the table", below),
     (layer.later, "later than this report", "Not counted."),
   ]
 
-  kinds.filter_map(((entries, kind, charge)) => {
-    times = entries.map(entry => entry.minute)
+  kinds.filter_map(((rows, kind, charge)) => {
+    times = rows.map(row => row.minute)
     (first, last) = (moment(try times.min()), moment(try times.max()))
     dates = if first == last { "on {first}" } else { "from {first} to {last}" }
     "- {layer.name}: {times.size.with_noun("reading")} {kind}, {dates}. {charge}"
@@ -252,7 +256,7 @@ fn Farm.gap_warnings(self, layer: Layer) -> List<Text> {
   start = readings[0].shown
   limit = @gap_days * day
   var lines = List<Text>()
-  bin_start = least(@entries.map(entry => entry.minute))
+  bin_start = least(@rows.map(row => row.minute))
   if start - bin_start > limit {
     lines.push(
       "first read on {moment(start)}, but the bin's log starts on {moment(bin_start)}. "
@@ -261,10 +265,10 @@ fn Farm.gap_warnings(self, layer: Layer) -> List<Text> {
   }
 
   for i, from in readings {
-    to = readings.get(i + 1) else Reading { shown: @now, minute: @now, entries: [] }
+    to = readings.get(i + 1) else Reading { shown: @now, minute: @now, rows: [] }
     wait = to.minute - from.minute
     if wait <= limit { continue }
-    charge = if @ingredients(from.entries + to.entries, 1).all(one => one.days is none) {
+    charge = if @ingredients(from.rows + to.rows, 1).all(one => one.days is none) {
       "The overdue time is charged at the table's shortest life."
     } else {
       "The overdue time is charged one step warmer and wetter."

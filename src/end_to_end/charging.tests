@@ -71,8 +71,8 @@ test "a spent bin names the layer that ran out first, wherever it's listed" with
 test "any farm's report matches the model, however its logs are split" (seed: u64, split: u8)
     with scenarios {
   farm = farms.farm(seed)
-  at = Int(split) % (farm.entries.size + 1)
-  parts = [farm.entries[..at], farm.entries[at..]].filter(rows => not rows.is_empty())
+  at = Int(split) % (farm.rows.size + 1)
+  parts = [farm.rows[..at], farm.rows[at..]].filter(rows => not rows.is_empty())
   expect_the_models_report(farm, run_with_logs(farm, parts.map(farms.log_text), seed))
 }
 
@@ -114,7 +114,7 @@ test "a crowded month's report matches the model" (
     days: [[3000, 2000, 900], [1200, 400, 250], [300, 150, 100]],
   }
 
-  farm = Farm { grid, entries: visits.map(visit => visit.entry()), now: midnight(today), gap_days }
+  farm = Farm { grid, rows: visits.map(visit => visit.row()), now: midnight(today), gap_days }
   with_log(rows_of(visits), () => {
     if visits.is_empty() {
       expect report_on("2026-10-01") == refused("log:1: the log has no rows below its header")

@@ -82,8 +82,8 @@ test "--layer only takes out the other layers' lines, with --interpolate or with
     with scenarios {
   whole = Farm { ..farms.farm(seed), is_interpolated: each(false, true) }
   farm = farms.with_names(whole, seed)
-  others = whole.entries
-    .map(entry => entry.layer)
+  others = whole.rows
+    .map(row => row.layer)
     .filter(layer => not farm.named.any(name => name.equals_no_case_ascii(layer)))
   full = report_in(run_farm(whole, seed))
   var lines = full.lines.filter(line => {
@@ -93,7 +93,7 @@ test "--layer only takes out the other layers' lines, with --interpolate or with
   // As in any report, there's no heading if there are no warnings.
   if lines is [.., "", "Warnings"] { lines.truncate(lines.size - 2) }
 
-  if whole.entries.any(entry => entry.minute <= whole.now and not others.has(entry.layer)) {
+  if whole.rows.any(row => row.minute <= whole.now and not others.has(row.layer)) {
     expect report_in(run_farm(farm, seed)) == Expected { ..full, lines }
   } else {
     expect report_in(run_farm(farm, seed)) == no_report

@@ -7,7 +7,7 @@ import ./runs { refused }
 
 // Runs the command once, with this farm's table, log and options. The seed shuffles the table.
 pub fn run_farm(farm: Farm, seed: u64) -> CommandResult {
-  run_with_logs(farm, [farms.log_text(farm.entries)], seed)
+  run_with_logs(farm, [farms.log_text(farm.rows)], seed)
 }
 
 // The same, for a test that writes the text of the farm's logs itself.

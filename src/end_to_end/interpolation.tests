@@ -2,7 +2,7 @@
 import server/scenarios { CommandResult, run_command }
 import ../farms
 import ../main { with_files }
-import ../model { Entry, Farm }
+import ../model { LogRow, Farm }
 import ../samples { header }
 import ./farm_runs { figures_in, no_report, report_in, run_farm }
 import ./runs { report_on, with_example_table }
@@ -270,9 +270,9 @@ test "with --interpolate, a warmer or wetter log never gets more days" (
   wetter: Step,
 ) with scenarios {
   mild = Farm { ..farms.farm(seed), is_interpolated: true }
-  entries = mild.entries.map(entry => {
-    Entry { ..entry, temperature: entry.temperature + warmer, moisture: entry.moisture + wetter }
+  rows = mild.rows.map(row => {
+    LogRow { ..row, temperature: row.temperature + warmer, moisture: row.moisture + wetter }
   })
 
-  expect_no_worse(run_farm(mild, seed), run_farm(Farm { ..mild, entries }, seed))
+  expect_no_worse(run_farm(mild, seed), run_farm(Farm { ..mild, rows }, seed))
 }

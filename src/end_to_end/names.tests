@@ -2,7 +2,7 @@
 import random
 import server/scenarios { CommandResult, run_command }
 import ../farms
-import ../model { Entry, Farm }
+import ../model { LogRow, Farm }
 import ./farm_runs { no_report, report_in, run_farm }
 import ./runs { refused, report_on, with_example_table }
 
@@ -64,17 +64,17 @@ test "invisible characters and spaces in names change no figure and no exit code
   drawn = farms.farm(seed)
 
   // "L1 east" and "L 1 east" are two layers.
-  entries = drawn.entries.map(entry => {
-    Entry { ..entry, layer: "{entry.layer.replace("10", " 1")} east" }
+  rows = drawn.rows.map(row => {
+    LogRow { ..row, layer: "{row.layer.replace("10", " 1")} east" }
   })
 
-  whole = Farm { ..drawn, entries }
+  whole = Farm { ..drawn, rows }
   plain = if each(false, true) { farms.with_names(whole, seed) } else { whole }
   var rng = random.new(seed)
   pasted = Farm {
     ..plain,
-    entries: entries.map(entry => {
-      Entry { ..entry, layer: "\"{farms.lookalike(edit rng, entry.layer)}\"" }
+    rows: rows.map(row => {
+      LogRow { ..row, layer: "\"{farms.lookalike(edit rng, row.layer)}\"" }
     }),
     named: plain.named.map(name => farms.lookalike(edit rng, name)),
   }

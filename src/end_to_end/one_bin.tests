@@ -86,13 +86,13 @@ test "logs give their usual report if their rows name one bin or none, and else 
   bins = ["North 2", "NORTH 2", "", " ", "North2", "South"]
   (log_count, share_of_others) = (rng.between(1, 3), [0.0, 0.05, 0.5][rng.below(3)])
   var logs = List<Text>()
-  for entries in farm.entries.chunks(farm.entries.size.ceil_div(log_count)) {
+  for rows in farm.rows.chunks(farm.rows.size.ceil_div(log_count)) {
     (heading, position) = (["bin", "Bin", "BIN", "silo"][rng.below(4)], rng.below(5))
     var text = with_cell(header, position, heading)
-    for entry in entries {
+    for row in rows {
       choice = rng.below(if rng.chance(share_of_others) { bins.size } else { 4 })
       written = farms.lookalike(edit rng, bins[choice])
-      text.add(with_cell(entry.row(), position, "\"{written}\""))
+      text.add(with_cell(row.line(), position, "\"{written}\""))
       if heading != "silo" and not bins[choice].is_blank() { named.add(bins[choice].lower_ascii()) }
     }
 

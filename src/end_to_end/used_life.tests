@@ -67,7 +67,7 @@ test "no new reading lowers the share that was reported, even on the same day" (
   added = Visit { ..next, day: max(next.day, first) }
   with_log(rows_of(visits), () => {
     earlier = figures_in(report_on(model.moment(midnight(first))))
-    write_file("log", "{header}{rows_of(visits)}{added.entry().row()}")
+    write_file("log", "{header}{rows_of(visits)}{added.row().line()}")
     later = figures_in(report_on(model.moment(midnight(second))))
     for name, was in earlier { expect later[name].used >= was.used }
   })

@@ -1,6 +1,6 @@
 // Generated rows for a crowded month. With so few days and layers, readings often share a time and
 // layers often tie.
-import ../model { Entry, day }
+import ../model { LogRow, day }
 
 pub type DayNumber = Int where 0 <= it <= 27
 
@@ -10,8 +10,8 @@ pub data Visit { is_top: Bool, day: DayNumber, is_date_alone: Bool, warmth: Step
 
 pub fn midnight(number: DayNumber) -> Int { (20_000 + number) * day }
 
-pub fn Visit.entry(self) -> Entry {
-  Entry {
+pub fn Visit.row(self) -> LogRow {
+  LogRow {
     layer: if @is_top { "top" } else { "floor" },
     minute: midnight(@day),
     is_date_alone: @is_date_alone,
@@ -20,4 +20,4 @@ pub fn Visit.entry(self) -> Entry {
   }
 }
 
-pub fn rows_of(visits: [Visit]) -> Text { visits.map(visit => visit.entry().row()).join("") }
+pub fn rows_of(visits: [Visit]) -> Text { visits.map(visit => visit.row().line()).join("") }
