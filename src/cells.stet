@@ -1,7 +1,7 @@
 // What the table and the logs have in common as CSV files.
 import csv
 import unicode
-import ./conditions { Moisture, Percent, Temperature }
+import ./conditions { Percent, Temperature }
 
 pub data BadInput { line: Int, message: Text }
 
@@ -9,6 +9,12 @@ pub data BadInput { line: Int, message: Text }
 pub data Row { line: Int, cells: List<Text> } where cells.size > 0
 
 pub fn Row.error(self, take message: Text) -> BadInput { BadInput { line: @line, message } }
+
+// The error for a cell that doesn't have what its column should.
+pub fn Row.bad_cell(self, column: Size, expected: Str, hint: Str = "") -> BadInput {
+  advice = if hint.is_empty() { "" } else { " ({hint})" }
+  @error("expected {expected}, but found \"{@cells[column]}\"{advice}")
+}
 
 // Returns the header and the rows below it, which are all as wide. Blank rows are left out.
 pub fn read_rows(text: Str) -> (Row, List<Row>) {
@@ -46,33 +52,17 @@ fn could_hide_a_row(cell: Str, width: Size) -> Bool {
   }
 }
 
-// Loggers and spreadsheets write more digits than they measure, so these round.
+// Loggers and spreadsheets write more digits than they measure, so this rounds.
 pub fn Row.temperature(self, column: Size) -> Temperature {
-  parse_temperature(@cells[column])
-    else fail @error("expected a temperature, but found \"{@cells[column]}\"")
-}
-
-pub fn Row.moisture(self, column: Size) -> Moisture {
-  Moisture.of(@percent(column)) else fail @bad_moisture(column)
-}
-
-// A moisture that may still be too low, since a log and the table have different limits.
-pub fn Row.percent(self, column: Size) -> Percent {
-  claim if succeeds { result <= 100 }
-
-  if parse_percent(@cells[column]) is some(percent) and percent <= 100 { return percent }
-  fail @bad_moisture(column)
-}
-
-fn Row.bad_moisture(self, column: Size) -> BadInput {
-  @error("expected a moisture from 0 to 100, but found \"{@cells[column]}\"")
+  parse_temperature(@cells[column]) else fail @bad_cell(column, "a temperature")
 }
 
 fn parse_temperature(cell: Str) -> Temperature? {
   Temperature.from_float(try cell.to_float(), :half_even)
 }
 
-fn parse_percent(cell: Str) -> Percent? {
+// This rounds too. It takes any number, since a log and the table each have their own limits.
+pub fn parse_percent(cell: Str) -> Percent? {
   Percent.from_float(try cell.trim_suffix("%").trim().to_float(), :half_even)
 }
 

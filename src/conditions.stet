@@ -2,8 +2,12 @@
 
 // In whichever unit the farmer uses, since temperatures are only ever compared.
 pub type Temperature = Decimal(4)
+
+// Any number that's written as a percentage, whether or not grain could have that moisture.
 pub type Percent = Decimal(4)
+
 pub type Moisture = Percent where 0 <= it <= 100
+pub const expected_moisture = "a moisture from 0 to 100"
 
 pub data Conditions { temperature: Temperature, moisture: Moisture }
 

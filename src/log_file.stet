@@ -1,6 +1,6 @@
 // Reads a log from CSV, whose columns may be in any order.
-import ./cells { Row, plain, read_rows }
-import ./conditions { Conditions, Percent, Temperature }
+import ./cells { Row, parse_percent, plain, read_rows }
+import ./conditions { Conditions, Percent, Temperature, expected_moisture }
 import ./layer { Reading }
 import ./names { is_blank }
 import ./wall_time
@@ -11,10 +11,10 @@ pub data Columns { time: Size, layer: Size, temperature: Size, moisture: Size, b
 pub data LogRow { layer: Text, reading: Reading }
 
 // In either unit. A failed probe writes a code that's below this, such as -999.
-pub const coldest: Temperature = -80
+pub const coldest_in_log: Temperature = -80
 
 // Below this, a moisture is a fraction, such as 0.18 for 18%, or a dead meter's 0.
-pub const driest: Percent = 1
+pub const driest_in_log: Percent = 1
 
 // Returns where the log's columns are, and the rows below its header. A log can be very long, so
 // the caller parses those one at a time, by `parse_row`, and no second list is made.
@@ -26,27 +26,31 @@ pub fn read_log(text: Str) -> (Columns, List<Row>) {
 }
 
 pub fn parse_row(row: Row, columns: Columns) -> LogRow {
-  time = wall_time.parse(row.cells[columns.time]) else fail row.error(
-    "expected {wall_time.expected_form}, but found \"{row.cells[columns.time]}\""
-  )
+  time = wall_time.parse(row.cells[columns.time])
+    else fail row.bad_cell(columns.time, wall_time.expected_form)
   layer = row.cells[columns.layer]
   if is_blank(layer) { fail row.error("the layer has no name") }
+  LogRow { layer, reading: Reading { time, conditions: read_log_conditions(row, columns) } }
+}
+
+// All of a log's limits on its figures are checked here.
+fn read_log_conditions(row: Row, columns: Columns) -> Conditions {
   temperature = row.temperature(columns.temperature)
-  moisture = row.percent(columns.moisture)
+  moisture = parse_percent(row.cells[columns.moisture])
+    else fail row.bad_cell(columns.moisture, expected_moisture)
+  if moisture > 100 { fail row.bad_cell(columns.moisture, expected_moisture) }
 
-  if temperature < coldest {
-    found = row.cells[columns.temperature]
-    fail row.error("expected a temperature of {plain(coldest)} or more, but found \"{found}\"")
+  if temperature < coldest_in_log {
+    expected = "a temperature of {plain(coldest_in_log)} or more"
+    fail row.bad_cell(columns.temperature, expected)
   }
 
-  if moisture < driest {
-    found = row.cells[columns.moisture]
-    fail row.error(
-      "expected a moisture of {plain(driest)} or more, but found \"{found}\" (write 18 for 18%)"
-    )
+  if moisture < driest_in_log {
+    expected = "a moisture of {plain(driest_in_log)} or more"
+    fail row.bad_cell(columns.moisture, expected, hint: "write 18 for 18%")
   }
 
-  LogRow { layer, reading: Reading { time, conditions: Conditions { temperature, moisture } } }
+  Conditions { temperature, moisture }
 }
 
 fn find_columns(header: Row) -> Columns {

@@ -2,7 +2,7 @@
 import ./cells { Row, read_rows }
 import ./history { History }
 import ./layer { Layer, Reading }
-import ./log_file { Columns, LogRow, coldest, driest, parse_row, read_log }
+import ./log_file { Columns, LogRow, coldest_in_log, driest_in_log, parse_row, read_log }
 import ./names { is_blank, name_key }
 import ./wall_time { WallTime }
 
@@ -105,8 +105,8 @@ spec fn Logbook.keeps_bin_of(self, earlier: Logbook) -> Bool {
 }
 
 fn Logbook.add(edit self, logged: LogRow) {
-  proved require logged.reading.conditions.temperature >= coldest
-  proved require logged.reading.conditions.moisture >= driest
+  proved require logged.reading.conditions.temperature >= coldest_in_log
+  proved require logged.reading.conditions.moisture >= driest_in_log
 
   claim @rows_of(name_key(logged.layer))
     == (old self).rows_of(name_key(logged.layer)) + [logged.reading]

@@ -1,6 +1,6 @@
 // Reads the storage table from a CSV grid, whose rows and columns may be in any order.
-import ./cells { Row, plain, read_rows }
-import ./conditions { Moisture, Temperature }
+import ./cells { Row, parse_percent, plain, read_rows }
+import ./conditions { Moisture, Temperature, expected_moisture }
 import ./storage_table { Days, SafeDays, StorageTable }
 
 data Column { position: Size, moisture: Moisture }
@@ -41,7 +41,7 @@ fn read_columns(header: Row) -> List<Column> {
 
   var columns = List<Column>()
   for position in 1..header.cells.size {
-    columns.push(Column { position, moisture: header.moisture(position) })
+    columns.push(Column { position, moisture: read_table_moisture(header, position) })
   }
 
   columns.sort_by(column => column.moisture)
@@ -54,10 +54,17 @@ fn read_columns(header: Row) -> List<Column> {
   columns
 }
 
+// A heading may be any moisture at all, even one that's too dry for a log.
+fn read_table_moisture(header: Row, position: Size) -> Moisture {
+  percent = parse_percent(header.cells[position])
+  if percent is some(number) and Moisture.of(number) is some(moisture) { return moisture }
+  fail header.bad_cell(position, expected_moisture)
+}
+
 fn read_days(row: Row, position: Size) -> SafeDays {
   cell = row.cells[position]
   if Days.read(cell) is some(number) and SafeDays.of(number) is some(days) { return days }
-  fail row.error("expected 0.1 to 100000 days, with at most one decimal, but found \"{cell}\"")
+  fail row.bad_cell(position, "0.1 to 100000 days, with at most one decimal")
 }
 
 fn check_wetter_is_no_longer(row: TableRow, moistures: [Moisture]) {
