@@ -41,14 +41,20 @@ pub fn read_rows(text: Str) -> (Row, List<Row>) {
   (header, rows)
 }
 
-// Two stray quotes in a column, such as ditto marks, make one cell of all that's between them. That
-// takes in a comma for each of a reading's four cells, however short the rows are, which tells it
-// from a note that's merely on several lines. In a narrow file, a whole row has fewer than that.
+// Two stray quotes in a column of notes, such as ditto marks, make one cell of all that's between
+// them. However short the rows are, that takes in a comma for each of a reading's time, layer,
+// temperature and moisture, which tells it from a note that's merely on several lines.
+const commas_in_hidden_reading = 4
+
+// A row of a narrow file has fewer commas than that, and an LF is what ends a row. So with an LF, a
+// row's worth of commas is enough. A lone CR ends no row here, and is refused outside quotes, so it
+// only counts beside a whole reading's commas. README.md's limits say what that lets through.
 fn could_hide_a_row(cell: Str, width: Size) -> Bool {
+  commas_in_row = width - 1
   if cell.has('\n') {
-    cell.count(",") >= min(4, width - 1)
+    cell.count(",") >= min(commas_in_hidden_reading, commas_in_row)
   } else {
-    cell.has('\r') and cell.count(",") >= 4
+    cell.has('\r') and cell.count(",") >= commas_in_hidden_reading
   }
 }
 
@@ -65,6 +71,3 @@ fn parse_temperature(cell: Str) -> Temperature? {
 pub fn parse_percent(cell: Str) -> Percent? {
   Percent.from_float(try cell.trim_suffix("%").trim().to_float(), :half_even)
 }
-
-// A number without its trailing zeros.
-pub fn plain<T: Decimal>(number: T) -> Text { number.text().without_trailing_zeros() }

@@ -1,6 +1,7 @@
 // Reads a log from CSV, whose columns may be in any order.
-import ./cells { Row, parse_percent, plain, read_rows }
+import ./cells { Row, parse_percent, read_rows }
 import ./conditions { Conditions, Percent, Temperature, expected_moisture }
+import ./decimals { number_text }
 import ./layer { Reading }
 import ./names { is_blank }
 import ./wall_time
@@ -41,12 +42,12 @@ fn read_log_conditions(row: Row, columns: Columns) -> Conditions {
   if moisture > 100 { fail row.bad_cell(columns.moisture, expected_moisture) }
 
   if temperature < coldest_in_log {
-    expected = "a temperature of {plain(coldest_in_log)} or more"
+    expected = "a temperature of {number_text(coldest_in_log)} or more"
     fail row.bad_cell(columns.temperature, expected)
   }
 
   if moisture < driest_in_log {
-    expected = "a moisture of {plain(driest_in_log)} or more"
+    expected = "a moisture of {number_text(driest_in_log)} or more"
     fail row.bad_cell(columns.moisture, expected, hint: "write 18 for 18%")
   }
 

@@ -2,7 +2,7 @@
 import printf
 import unicode
 import ./bin { Outlook }
-import ./cells { plain }
+import ./decimals { number_text }
 import ./excerpt { Excerpt }
 import ./life { Life, minutes_per_day, whole_life }
 import ./storage_table { Days, GapCharge }
@@ -63,8 +63,8 @@ fn layer_table(outlooks: [read Outlook], is_interpolated: Bool) -> Text {
       "{percent_used(outlook.life)}%",
       if outlook.life.is_spent() { "spent" } else { days_text(outlook.minutes_left) },
       end_date(outlook),
-      plain(latest.conditions.temperature),
-      "{plain(latest.conditions.moisture)}%",
+      number_text(latest.conditions.temperature),
+      "{number_text(latest.conditions.moisture)}%",
       days_text(outlook.safe_minutes),
       wall_time.show(latest.time.start),
     ])

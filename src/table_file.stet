@@ -1,6 +1,7 @@
 // Reads the storage table from a CSV grid, whose rows and columns may be in any order.
-import ./cells { Row, parse_percent, plain, read_rows }
+import ./cells { Row, parse_percent, read_rows }
 import ./conditions { Moisture, Temperature, expected_moisture }
+import ./decimals { number_text }
 import ./storage_table { Days, SafeDays, StorageTable }
 
 data Column { position: Size, moisture: Moisture }
@@ -47,7 +48,7 @@ fn read_columns(header: Row) -> List<Column> {
   columns.sort_by(column => column.moisture)
   for i in 1..columns.size {
     if columns[i].moisture == columns[i - 1].moisture {
-      fail header.error("moisture {plain(columns[i].moisture)} is listed twice")
+      fail header.error("moisture {number_text(columns[i].moisture)} is listed twice")
     }
   }
 
@@ -71,8 +72,9 @@ fn check_wetter_is_no_longer(row: TableRow, moistures: [Moisture]) {
   for i in 1..moistures.size {
     if row.days[i] > row.days[i - 1] {
       fail row.source.error(
-        "wetter grain can't keep longer, but {plain(moistures[i])}% has {plain(row.days[i])} days "
-          + "and {plain(moistures[i - 1])}% has {plain(row.days[i - 1])}"
+        "wetter grain can't keep longer, "
+          + "but {number_text(moistures[i])}% has {number_text(row.days[i])} days "
+          + "and {number_text(moistures[i - 1])}% has {number_text(row.days[i - 1])}"
       )
     }
   }
@@ -80,14 +82,15 @@ fn check_wetter_is_no_longer(row: TableRow, moistures: [Moisture]) {
 
 fn check_warmer_is_no_longer(cooler: TableRow, row: TableRow, moistures: [Moisture]) {
   if row.temperature == cooler.temperature {
-    fail row.source.error("temperature {plain(row.temperature)} is listed twice")
+    fail row.source.error("temperature {number_text(row.temperature)} is listed twice")
   }
 
   for i, moisture in moistures {
     if row.days[i] > cooler.days[i] {
       fail row.source.error(
-        "warmer grain can't keep longer, but at {plain(moisture)}% this row has "
-          + "{plain(row.days[i])} days and line {cooler.source.line} has {plain(cooler.days[i])}"
+        "warmer grain can't keep longer, "
+          + "but at {number_text(moisture)}% this row has {number_text(row.days[i])} days "
+          + "and line {cooler.source.line} has {number_text(cooler.days[i])}"
       )
     }
   }
