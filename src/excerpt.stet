@@ -10,7 +10,7 @@ pub type Excerpt {
   pub readonly whole: read Assessment,
   pub readonly outlooks: List<read Outlook>,
   pub readonly warnings: List<Warning>,
-  pub readonly doubtful: Set<Text>,  // layers left out that have a warning
+  pub readonly hidden_with_warnings: Set<Text>,  // the layers, by name
 }
 
 // With no names, every layer is shown. Returns none if that leaves no row.
@@ -28,7 +28,7 @@ pub fn cut_down(whole: Assessment, names: [Text]) -> Excerpt? {
   // No warning of any kind goes unmentioned, whichever layer it's in.
   claim if result is some(shown) {
     every warning in whole.warnings {
-      shown.warnings.has(warning) or shown.doubtful.has(warning.layer)
+      shown.warnings.has(warning) or shown.hidden_with_warnings.has(warning.layer)
     }
   }
 
@@ -40,18 +40,22 @@ pub fn cut_down(whole: Assessment, names: [Text]) -> Excerpt? {
     if is_chosen(outlook.layer.name, keys) { outlooks.push(outlook) }
   }
 
-  var warnings = List<Warning>(), doubtful = Set<Text>()
+  var warnings = List<Warning>(), hidden_with_warnings = Set<Text>()
   for at, warning in whole.warnings {
     invariant warnings == whole.warnings[..at].filter(one => is_asked_for(one.layer, names))
 
     if is_chosen(warning.layer, keys) {
       warnings.push(warning)
     } else {
-      doubtful.add(warning.layer)
+      hidden_with_warnings.add(warning.layer)
     }
   }
 
-  if outlooks.is_empty() { none } else { Excerpt { whole, outlooks, warnings, doubtful } }
+  if outlooks.is_empty() {
+    none
+  } else {
+    Excerpt { whole, outlooks, warnings, hidden_with_warnings }
+  }
 }
 
 spec fn is_asked_for(layer: Text, names: [Text]) -> Bool {

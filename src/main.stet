@@ -103,7 +103,7 @@ fn run(options: Options) -> Exit {
       outcome is some(found)
         and cut_down(found, options.layers) is some(shown)
         and io.printed() == report.text(shown).bytes
-        and (shown.doubtful.is_empty() or Log.line called)
+        and (shown.hidden_with_warnings.is_empty() or Log.line called)
         and result
           == if found.outlooks.any(one => one.life.is_spent()) { :spent } else { :life_remains }
     }
@@ -130,7 +130,9 @@ fn run(options: Options) -> Exit {
     fail Failure { exit: :output_lost, message: "the report is incomplete: {e}" }
   }
 
-  if report.note(shown) is some(note) { Log.line("grainlife: {system.unquoted_line(note)}") }
+  if report.hidden_warnings_note(shown) is some(note) {
+    Log.line("grainlife: {system.unquoted_line(note)}")
+  }
 
   if found.worst().life.is_spent() { :spent } else { :life_remains }
 }

@@ -292,7 +292,7 @@ fn Farm.shows(self, layer: Str) -> Bool {
 }
 
 // The layers that aren't shown, but have any warning.
-pub fn Farm.doubtful(self) -> List<Text> {
+pub fn Farm.hidden_with_warnings(self) -> List<Text> {
   hidden = @layers().filter(layer => not @shows(layer.name))
   for_readings = hidden.filter(layer => not @reading_warnings(layer).is_empty())
   for_gaps =

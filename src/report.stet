@@ -9,8 +9,6 @@ import ./storage_table { Days, GapCharge }
 import ./wall_time { WallTime }
 import ./warnings { Concern, Sighting, Warning }
 
-type Percent = Decimal(1)
-
 pub fn text(shown: Excerpt) -> Text {
   // Every warning is printed, however many there are.
   claim result.bytes.ends_with(
@@ -41,51 +39,45 @@ fn warning_line(warning: Warning, is_interpolated: Bool) -> Text {
   "- {printf.replace_control_chars(warning.layer)}: {describe(warning.concern, is_interpolated)}\n"
 }
 
-// The verdict rests on the layers that are left out too, so any doubt about them is pointed out.
-pub fn note(shown: Excerpt) -> Text? {
-  if shown.doubtful.is_empty() { return none }
-  names = shown.doubtful.map(name => "\"{name}\"").join(", ")
+// Names the layers with warnings that --layer hides, since the verdict rests on them too.
+pub fn hidden_warnings_note(shown: Excerpt) -> Text? {
+  if shown.hidden_with_warnings.is_empty() { return none }
+  names = shown.hidden_with_warnings.map(name => "\"{name}\"").join(", ")
   "not shown: gaps in the log, or readings beyond the table or later than this report, "
     + "for {names}. Run without --layer to see them."
 }
 
-// Only an interpolated report has this column.
-const safe_days_column = 6
+// The columns of the table of layers, from left to right.
+table Column  | heading: Str | align: unicode.Align | only_if_interpolated: Bool {
+  layer       | "Layer"      | :left                | false
+  life_used   | "Life used"  | :right               | false
+  days_left   | "Days left"  | :right               | false
+  runs_out    | "Runs out"   | :left                | false
+  temperature | "Temp"       | :right               | false
+  moisture    | "Moisture"   | :right               | false
+  safe_days   | "Safe days"  | :right               | true
+  last_read   | "Last read"  | :left                | false
+}
+
+fn Column.cell(self, outlook: Outlook) -> Text {
+  latest = outlook.layer.latest()
+  match self {
+    :layer => outlook.layer.name
+    :life_used => "{percent_used(outlook.life)}%"
+    :days_left => if outlook.life.is_spent() { "spent" } else { days_text(outlook.minutes_left) }
+    :runs_out => end_date(outlook)
+    :temperature => number_text(latest.conditions.temperature)
+    :moisture => "{number_text(latest.conditions.moisture)}%"
+    :safe_days => days_text(outlook.safe_minutes)
+    :last_read => wall_time.show(latest.time.start)
+  }
+}
 
 fn layer_table(outlooks: [read Outlook], is_interpolated: Bool) -> Text {
-  var rows: List<List<Text>> = [
-    ["Layer", "Life used", "Days left", "Runs out", "Temp", "Moisture", "Safe days", "Last read"],
-  ]
-  for outlook in outlooks {
-    latest = outlook.layer.latest()
-    rows.push([
-      outlook.layer.name,
-      "{percent_used(outlook.life)}%",
-      if outlook.life.is_spent() { "spent" } else { days_text(outlook.minutes_left) },
-      end_date(outlook),
-      number_text(latest.conditions.temperature),
-      "{number_text(latest.conditions.moisture)}%",
-      days_text(outlook.safe_minutes),
-      wall_time.show(latest.time.start),
-    ])
-  }
-
-  var alignments: List<unicode.Align> = [
-    :left,
-    :right,
-    :right,
-    :left,
-    :right,
-    :right,
-    :right,
-    :left,
-  ]
-  if not is_interpolated {
-    for edit row in rows { _ = row.remove(safe_days_column) }
-    _ = alignments.remove(safe_days_column)
-  }
-
-  unicode.format_table(rows, alignments)
+  columns = Column.all.filter(column => is_interpolated or not column.only_if_interpolated)
+  var rows: List<List<Text>> = [columns.map(column => Text(column.heading))]
+  for outlook in outlooks { rows.push(columns.map(column => column.cell(outlook))) }
+  unicode.format_table(rows, columns.map(column => column.align))
 }
 
 fn verdict(worst: Outlook) -> Text {
@@ -133,13 +125,16 @@ fn readings_text(seen: Sighting, kind: Str) -> Text {
   "{seen.count.with_noun("reading")} {kind}, {dates}"
 }
 
+// A share of a life as it's printed, in percent.
+type ShownShare = Decimal(1)
+
 // Rounds to the nearest tenth, but keeps 100% for a life that's spent.
-fn percent_used(life: Life) -> Percent {
+fn percent_used(life: Life) -> ShownShare {
   claim (result == 100) == life.is_spent()
   claim (result.units * (whole_life / 1000) - life.used).abs() < whole_life / 1000
 
   tenth = whole_life / 1000
-  if life.is_spent() { 100 } else { Percent.units(min((life.used + tenth / 2) / tenth, 999)) }
+  if life.is_spent() { 100 } else { ShownShare.units(min((life.used + tenth / 2) / tenth, 999)) }
 }
 
 pub proof fn the_shown_share_never_falls(earlier: Life, later: Life) {

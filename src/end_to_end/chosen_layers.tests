@@ -107,7 +107,7 @@ test "any farm's report for some layers matches the model" (seed: u64) with scen
   expect report_in(result) == expected
 
   note = result.stderr
-  names = farm.doubtful().map(name => "\"{name}\"").join(", ")
+  names = farm.hidden_with_warnings().map(name => "\"{name}\"").join(", ")
   if expected.exit_code == 2 {
     expect note.contains("no readings")
   } else if names.is_empty() {
