@@ -4,6 +4,8 @@ import ./life { Life, whole_life }
 import ./policy { Policy, interpolating_is_no_faster }
 import ./wall_time { WallTime }
 
+part proofs/bin
+
 // `runs_out` is on the same scale as a WallTime, but a forecast can be past the calendar's end.
 // `safe_minutes` is how long fresh grain would last at the latest reading.
 pub data Outlook { layer: Layer, life: Life, minutes_left: Size, runs_out: Int, safe_minutes: Size }
@@ -56,6 +58,16 @@ pub fn outlook(policy: Policy, take layer: Layer, now: WallTime) -> Outlook {
   Outlook { layer, life, minutes_left, runs_out, safe_minutes: Life.new().minutes_left(pace) }
 }
 
+pub type Outlooks = List<Outlook> where it.size > 0
+
+// The layer that runs out first, or the first listed of those that tie.
+pub fn worst(outlooks: Outlooks) -> read Outlook {
+  claim outlooks.has(result)
+  claim every other in outlooks { result.runs_out <= other.runs_out }
+
+  outlooks.min_by(one => one.runs_out) else panic("a bin has a layer")
+}
+
 // With no new reading, the run-out date doesn't move overnight, or at all until there's a gap.
 pub proof fn the_run_out_date_holds(policy: Policy, layer: Layer, then: WallTime, now: WallTime) {
   require layer.latest().time.start <= then <= now <= layer.latest().time.end() + policy.gap_limit
@@ -65,43 +77,6 @@ pub proof fn the_run_out_date_holds(policy: Policy, layer: Layer, then: WallTime
   (first, second) = (outlook(policy, layer, then).runs_out, outlook(policy, layer, now).runs_out)
   if first < second { forecasts_agree(policy, layer, then, first, now, second - 1) }
   if second < first { forecasts_agree(policy, layer, now, second, then, first - 1) }
-}
-
-proof fn forecasts_agree(
-  policy: Policy,
-  layer: Layer,
-  one: WallTime,
-  sooner: Int,
-  other: WallTime,
-  later: Int,
-) {
-  require max(one, other) <= layer.latest().time.end() + policy.gap_limit and sooner <= later
-
-  claim forecast_cost(policy, layer, one, sooner) <= forecast_cost(policy, layer, other, later)
-
-  end = layer.latest().time.end()
-  the_forecast_is_steady(policy, layer, one, sooner)
-  the_forecast_is_steady(policy, layer, other, later)  // Neither report has a gap.
-  cost_only_rises(policy, layer, min(sooner, end), min(later, end))
-}
-
-// If a report has no gap, when it's made doesn't change the forecast.
-proof fn the_forecast_is_steady(policy: Policy, layer: Layer, now: WallTime, minute: Int) {
-  require now <= layer.latest().time.end() + policy.gap_limit
-
-  claim forecast_cost(policy, layer, now, minute)
-    == layer.cost_until(policy, min(minute, layer.latest().time.end()))
-      + max(minute - layer.latest().time.end(), 0) * policy.measured_rate(layer.latest().conditions)
-
-  end = layer.latest().time.end()
-  if minute > end and now > end {
-    // The minutes up to the report cost the same as those after it.
-    if minute <= now {
-      the_latest_reading_holds(policy, layer, minute - end)
-    } else {
-      the_latest_reading_holds(policy, layer, now - end)
-    }
-  }
 }
 
 // It has used no more, and runs out no sooner.
@@ -135,32 +110,4 @@ pub proof fn interpolating_takes_no_life(
       other.runs_out - 1,
     )
   }
-}
-
-proof fn interpolating_forecasts_no_more(
-  blended: Policy,
-  plain: Policy,
-  layer: Layer,
-  now: WallTime,
-  sooner: Int,
-  later: Int,
-) {
-  require blended.interpolates(plain) and sooner <= later
-
-  claim forecast_cost(blended, layer, now, sooner) <= forecast_cost(plain, layer, now, later)
-
-  horizon = max(now, layer.latest().time.end())
-  interpolating_costs_no_more(blended, plain, layer, min(sooner, horizon))
-  cost_only_rises(plain, layer, min(sooner, horizon), min(later, horizon))
-  interpolating_is_no_faster(blended, plain, layer.latest().conditions)
-}
-
-pub type Outlooks = List<Outlook> where it.size > 0
-
-// The layer that runs out first, or the first listed of those that tie.
-pub fn worst(outlooks: Outlooks) -> read Outlook {
-  claim outlooks.has(result)
-  claim every other in outlooks { result.runs_out <= other.runs_out }
-
-  outlooks.min_by(one => one.runs_out) else panic("a bin has a layer")
 }

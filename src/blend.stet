@@ -92,6 +92,18 @@ fn places(storage: StorageTable, conditions: Conditions) -> (Place, Place) {
   )
 }
 
+// A blend starts from at most two rows past the imagined heading: one for a gap, and one for the
+// warmer of its two rows. The other two steps are slack for the lemmas, which also round a place
+// up.
+const max_steps_off_table = 4
+
+// This near the table, adding one to an index can't overflow. It's needed only to prove that, and
+// doesn't limit what grain can be blended.
+spec fn is_in_reach(storage: StorageTable, row: Int, column: Int) -> Bool {
+  row <= storage.temperatures.size + max_steps_off_table
+    and column <= storage.moistures.size + max_steps_off_table
+}
+
 fn blend(storage: StorageTable, row: Place, column: Place) -> Rate {
   proved require is_in_reach(storage, row.index + 1, column.index)
 

@@ -1,6 +1,8 @@
 // Where a figure lies among the table's rows or columns, and how that weights the two around it.
 import ./life { Rate }
 
+part proofs/place
+
 // The distance between two headings, in their smallest unit. It can be too large for an Int.
 pub type Span = i128 where 1 <= it <= 0xffff_ffff_ffff_ffff
 
@@ -87,32 +89,4 @@ pub spec fn Place.rounded_up(self) -> Int {
 pub spec fn Place.is_no_further_than(self, other: Place) -> Bool {
   @index < other.index
     or (@index == other.index and (@past == 0 or (@span == other.span and @past <= other.past)))
-}
-
-pub proof fn places_rise<T: Decimal>(headings: [T], low: T, high: T) {
-  require are_headings(headings) and low.units <= high.units
-
-  claim Place.among(headings, low).is_no_further_than(Place.among(headings, high))
-}
-
-// Rounding keeps the order of two mixes, and can't close up a difference that both their ends have.
-pub proof fn faster_ends_mix_faster(
-  place: Place,
-  here: Rate,
-  next: Rate,
-  new_here: Rate,
-  new_next: Rate,
-) {
-  require here <= new_here and next <= new_next
-
-  claim place.mix(here, next) <= place.mix(new_here, new_next)
-  claim if here < new_here and (place.past == 0 or next < new_next) {
-    place.mix(here, next) < place.mix(new_here, new_next)
-  }
-}
-
-pub proof fn further_places_mix_faster(near: Place, far: Place, here: Rate, next: Rate) {
-  require near.index == far.index and near.is_no_further_than(far) and here <= next
-
-  claim near.mix(here, next) <= far.mix(here, next)
 }

@@ -137,12 +137,6 @@ fn percent_used(life: Life) -> ShownShare {
   if life.is_spent() { 100 } else { ShownShare.units(min((life.used + tenth / 2) / tenth, 999)) }
 }
 
-pub proof fn the_shown_share_never_falls(earlier: Life, later: Life) {
-  require earlier.used <= later.used
-
-  claim percent_used(earlier) <= percent_used(later)
-}
-
 // Rounds down, so that a forecast never promises time that isn't there.
 fn whole_tenths(minutes: Size) -> Days {
   claim result.units * minutes_per_day <= minutes * 10 < (result.units + 1) * minutes_per_day
@@ -161,4 +155,10 @@ fn end_date(outlook: Outlook) -> Text {
   } else {
     "after 9999"
   }
+}
+
+pub proof fn the_shown_share_never_falls(earlier: Life, later: Life) {
+  require earlier.used <= later.used
+
+  claim percent_used(earlier) <= percent_used(later)
 }

@@ -1,6 +1,8 @@
 // The farmer's table of safe storage days, and how to read between and beyond its entries.
 import ./conditions { Conditions, Moisture, Temperature, is_no_worse }
 
+part proofs/storage_table
+
 pub type Days = Decimal(1)
 
 // The upper limit keeps the rounding of a whole life to less than a minute.
@@ -182,23 +184,4 @@ pub proof fn gaps_never_last_longer(storage: StorageTable, conditions: Condition
 
   (row, column) = (storage.row_for(conditions.temperature), storage.column_for(conditions.moisture))
   entries_fall(storage, row, column, row + 1, column + 1)  // A gap is one step down the diagonal.
-}
-
-pub proof fn entries_fall(
-  storage: StorageTable,
-  row: Size,
-  column: Size,
-  warmer: Size,
-  wetter: Size,
-) {
-  require row <= warmer and column <= wetter
-
-  claim storage.entry(warmer, wetter) <= storage.entry(row, column)
-  decreases warmer + wetter
-
-  if row < warmer {
-    entries_fall(storage, row, column, warmer - 1, wetter)
-  } else if column < wetter {
-    entries_fall(storage, row, column, warmer, wetter - 1)
-  }
 }

@@ -7,6 +7,8 @@ import ./policy { Policy }
 import ./storage_table { GapCharge, StorageTable }
 import ./wall_time { Stamp, WallTime }
 
+part proofs/warnings
+
 pub data Warning { layer: Text, concern: Concern }
 
 pub type Concern =
@@ -167,41 +169,10 @@ spec fn points_out_past_gaps(found: [Warning], layer: Layer, policy: Policy) -> 
   }
 }
 
-pub proof fn other_warnings_hide_no_gap(
-  others: [Warning],
-  found: [Warning],
-  layer: Layer,
-  policy: Policy,
-  now: WallTime,
-) {
-  require points_out_gaps(found, layer, policy, now)
-
-  claim points_out_gaps(others + found, layer, policy, now)
-}
-
 pub spec fn Warning.says_unmeasured(self, name: Text, minute: WallTime) -> Bool {
   @layer == name
     and @concern is :gap(gap, _) | :overdue(gap, _)
     and gap.from.end() <= minute < gap.to.end()
-}
-
-pub proof fn gaps_span_unmeasured_time(
-  found: [Warning],
-  layer: Layer,
-  policy: Policy,
-  now: WallTime,
-  minute: WallTime,
-) {
-  require points_out_gaps(found, layer, policy, now)
-  require layer.readings.any(reading => reading.time.start <= minute) and minute < now
-  require not layer.readings.any(reading => reading.time.is_recent_at(minute, policy.gap_limit))
-
-  claim any warning in found { warning.says_unmeasured(layer.name, minute) }
-
-  if layer.readings.find_last_where(reading => reading.time.start <= minute) is some(at) {
-    prove minute - layer.readings[at].time.end() >= policy.gap_limit
-    if at + 1 < layer.readings.size { prove layer.readings[at + 1].time.start > minute }
-  }
 }
 
 fn about_layer(layer: Layer, bin_start: WallTime, policy: Policy, now: WallTime) -> List<Warning> {

@@ -16,11 +16,6 @@ proof fn places_round_up(storage: StorageTable, conditions: Conditions) {
   headings_rise(storage)
 }
 
-// The place is no more than a few steps off the table, so the next index can't overflow.
-spec fn is_in_reach(storage: StorageTable, row: Int, column: Int) -> Bool {
-  row <= storage.temperatures.size + 4 and column <= storage.moistures.size + 4
-}
-
 proof fn entry_rates_rise(
   storage: StorageTable,
   row: Size,
