@@ -150,25 +150,26 @@ pub proof fn worse_grain_blends_faster(storage: StorageTable, mild: Conditions, 
   blends_rise(storage, row.moved_on(), column.moved_on(), warmer.moved_on(), wetter.moved_on())
 }
 
-// `safe_days` is the worst entry that has any weight, so the second claim is about a blend that
-// takes no part of the shortest life.
+// `rounded_up_days` is the worst entry that has any weight, so the second claim is about a blend
+// that takes no part of the shortest life.
 pub proof fn gaps_blend_faster(storage: StorageTable, conditions: Conditions) {
   claim measured_rate(storage, conditions) <= gap_rate(storage, conditions)
   claim if storage.falls_at_each_step()
-      and storage.safe_days(conditions) > storage.shortest_life() {
+      and storage.rounded_up_days(conditions) > storage.shortest_life() {
     measured_rate(storage, conditions) < gap_rate(storage, conditions)
   }
 
   (row, column) = places(storage, conditions)
   blends_rise(storage, row, column, row.moved_on(), column.moved_on())
   places_round_up(storage, conditions)
-  if storage.falls_at_each_step() and storage.safe_days(conditions) > storage.shortest_life() {
+  if storage.falls_at_each_step()
+      and storage.rounded_up_days(conditions) > storage.shortest_life() {
     blends_rise_at_each_step(storage, row, column)
   }
 }
 
 pub proof fn blending_is_no_faster_than_rounding_up(storage: StorageTable, conditions: Conditions) {
-  claim measured_rate(storage, conditions) <= rate(storage.safe_days(conditions))
+  claim measured_rate(storage, conditions) <= rate(storage.rounded_up_days(conditions))
   claim gap_rate(storage, conditions) <= rate(storage.gap_days(conditions))
 
   (row, column) = places(storage, conditions)

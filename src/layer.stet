@@ -218,7 +218,7 @@ pub proof fn no_stretch_is_undercharged(
 // A wait that's over the gap limit costs more than the same time would if it had been measured.
 pub proof fn a_gap_costs_extra(policy: Policy, life: Life, minutes: Size, conditions: Conditions) {
   require minutes > policy.gap_limit and policy.storage.falls_at_each_step()
-  require policy.storage.safe_days(conditions) > policy.storage.shortest_life()
+  require policy.storage.rounded_up_days(conditions) > policy.storage.shortest_life()
 
   claim if charge(policy, life, minutes, conditions) returns after {
     after.is_spent() or after.used > life.used + minutes * policy.measured_rate(conditions)

@@ -10,14 +10,18 @@ import ./storage_table {
 // next one is a gap. Grain between the entries is rounded up to one, unless they're interpolated.
 pub data Policy { storage: StorageTable, gap_limit: Size, is_interpolated: Bool = false }
 
-// The claims about charges and warnings go by these three, so each says which reading it gives.
+// The share of a life that a minute uses while its reading is still good.
+//
+// This, `gap_rate` and `gap_charge` each choose between blending and rounding up. Other modules'
+// claims are written in terms of these three, and would still hold if one chose wrongly. That's why
+// each has claims of its own, though they look like copies of its body.
 pub fn Policy.measured_rate(self, conditions: Conditions) -> Rate {
   claim never panics
   claim if @is_interpolated { result == blend.measured_rate(@storage, conditions) }
-  claim if not @is_interpolated { result == rate(@storage.safe_days(conditions)) }
+  claim if not @is_interpolated { result == rate(@storage.rounded_up_days(conditions)) }
 
   if @is_interpolated { return blend.measured_rate(@storage, conditions) }
-  rate(@storage.safe_days(conditions))
+  rate(@storage.rounded_up_days(conditions))
 }
 
 pub fn Policy.gap_rate(self, conditions: Conditions) -> Rate {
@@ -51,7 +55,7 @@ pub proof fn worse_grain_never_costs_less(policy: Policy, mild: Conditions, hars
 pub proof fn gaps_never_cost_less(policy: Policy, conditions: Conditions) {
   claim policy.measured_rate(conditions) <= policy.gap_rate(conditions)
   claim if policy.storage.falls_at_each_step()
-      and policy.storage.safe_days(conditions) > policy.storage.shortest_life() {
+      and policy.storage.rounded_up_days(conditions) > policy.storage.shortest_life() {
     policy.measured_rate(conditions) < policy.gap_rate(conditions)
   }
 

@@ -1,4 +1,5 @@
-// The farmer's table of safe storage days, and how to read between and beyond its entries.
+// The farmer's table of safe storage days, and how to read it by rounding the grain's conditions up
+// to an entry. With --interpolate, blend.stet reads between the entries instead.
 import ./conditions { Conditions, Moisture, Temperature, is_no_worse }
 
 part proofs/storage_table
@@ -69,7 +70,7 @@ spec fn StorageTable.is_exceeded_by(self, conditions: Conditions) -> Bool {
 }
 
 // Conditions between entries count as the next warmer row and the next wetter column.
-pub fn StorageTable.safe_days(self, conditions: Conditions) -> SafeDays {
+pub fn StorageTable.rounded_up_days(self, conditions: Conditions) -> SafeDays {
   // An entry of the table reads as it was written.
   claim every row, temperature in @temperatures {
     every column, moisture in @moistures {
@@ -90,7 +91,8 @@ pub fn StorageTable.safe_days(self, conditions: Conditions) -> SafeDays {
   @entry(@row_for(conditions.temperature), @column_for(conditions.moisture))
 }
 
-// For time that nobody measured, this reads one row warmer and one column wetter than `safe_days`.
+// For time that nobody measured, this reads one row warmer and one column wetter than
+// `rounded_up_days`.
 pub fn StorageTable.gap_days(self, conditions: Conditions) -> SafeDays {
   claim every row in 0..@temperatures.size {
     every column in 0..@moistures.size {
@@ -142,7 +144,7 @@ pub fn StorageTable.entry(self, row: Size, column: Size) -> SafeDays {
   if @has_entry(row, column) { @days[row][column] } else { @shortest_life() }
 }
 
-// The claims of `safe_days` and `gap_days` leave no grain out.
+// The claims of `rounded_up_days` and `gap_days` leave no grain out.
 pub proof fn all_grain_has_an_entry(storage: StorageTable, conditions: Conditions) {
   claim storage.is_exceeded_by(conditions) or any row in 0..storage.temperatures.size {
     any column in 0..storage.moistures.size { storage.rounds_up_to(conditions, row, column) }
@@ -157,7 +159,7 @@ pub proof fn worse_grain_never_lasts_longer(
 ) {
   require is_no_worse(mild, harsh)
 
-  claim storage.safe_days(harsh) <= storage.safe_days(mild)
+  claim storage.rounded_up_days(harsh) <= storage.rounded_up_days(mild)
   claim storage.gap_days(harsh) <= storage.gap_days(mild)
 
   (row, column) = (storage.row_for(mild.temperature), storage.column_for(mild.moisture))
@@ -176,10 +178,10 @@ pub spec fn StorageTable.falls_at_each_step(self) -> Bool {
 // Not measuring never buys time. In a table that keeps falling, it always loses some, unless the
 // grain is already at the shortest life.
 pub proof fn gaps_never_last_longer(storage: StorageTable, conditions: Conditions) {
-  claim storage.gap_days(conditions) <= storage.safe_days(conditions)
+  claim storage.gap_days(conditions) <= storage.rounded_up_days(conditions)
   claim if storage.falls_at_each_step()
-      and storage.safe_days(conditions) > storage.shortest_life() {
-    storage.gap_days(conditions) < storage.safe_days(conditions)
+      and storage.rounded_up_days(conditions) > storage.shortest_life() {
+    storage.gap_days(conditions) < storage.rounded_up_days(conditions)
   }
 
   (row, column) = (storage.row_for(conditions.temperature), storage.column_for(conditions.moisture))

@@ -1,4 +1,5 @@
-// Finds what the figures can't vouch for: gaps in the log, and readings beyond the table.
+// Finds what the figures can't vouch for: readings beyond the table, rows that are too late to be
+// counted, layers whose logs start late, and gaps in the log.
 import ./conditions { Conditions }
 import ./history { History }
 import ./layer { Layer, Reading }

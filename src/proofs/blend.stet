@@ -8,7 +8,7 @@ proof fn headings_rise(storage: StorageTable) {
 // The last row and column that have any weight are those that are read without blending.
 proof fn places_round_up(storage: StorageTable, conditions: Conditions) {
   claim if places(storage, conditions) returns (row, column) {
-    storage.safe_days(conditions) == storage.entry(row.rounded_up(), column.rounded_up())
+    storage.rounded_up_days(conditions) == storage.entry(row.rounded_up(), column.rounded_up())
       and storage.gap_days(conditions)
         == storage.entry(row.rounded_up() + 1, column.rounded_up() + 1)
   }
