@@ -36,6 +36,8 @@ pub fn parse_row(row: Row, columns: Columns) -> LogRow {
 
 // All of a log's limits on its figures are checked here.
 fn read_log_conditions(row: Row, columns: Columns) -> Conditions {
+  claim if succeeds { result.temperature >= -80 and 1 <= result.moisture <= 100 }
+
   temperature = row.temperature(columns.temperature)
   moisture = parse_percent(row.cells[columns.moisture])
     else fail row.bad_cell(columns.moisture, expected_moisture)
