@@ -92,9 +92,8 @@ fn places(storage: StorageTable, conditions: Conditions) -> (Place, Place) {
   )
 }
 
-// A blend starts from at most two rows past the imagined heading: one for a gap, and one for the
-// warmer of its two rows. The other two steps are slack for the lemmas, which also round a place
-// up.
+// A blend mixes along rows up to two past the imagined heading: one step for a gap, and one for the
+// warmer of its two rows. So 2 is the least that would do, and the rest is only slack.
 const max_steps_off_table = 4
 
 // This near the table, adding one to an index can't overflow. It's needed only to prove that, and

@@ -90,13 +90,13 @@ fn about_rows(history: History, storage: StorageTable, now: WallTime) -> List<Wa
   for edge in Edge.all {
     if sight(
       history.rows,
-      reading => reading.time.start <= now and is_beyond(storage, edge, reading.conditions),
+      row => row.time.start <= now and is_beyond(storage, edge, row.conditions),
     ) is some(seen) {
       found.push(Warning { layer: history.name, concern: :beyond_table(edge, seen) })
     }
   }
 
-  if sight(history.rows, reading => reading.time.start > now) is some(seen) {
+  if sight(history.rows, row => row.time.start > now) is some(seen) {
     found.push(Warning { layer: history.name, concern: :after_report(seen) })
   }
 
@@ -114,15 +114,15 @@ fn is_beyond(storage: StorageTable, edge: Edge, conditions: Conditions) -> Bool 
   }
 }
 
-fn sight(readings: [Reading], matches: fn(Reading) -> Bool) -> Sighting? {
-  claim (result is not none) == readings.any(matches)
+fn sight(rows: [Reading], matches: fn(Reading) -> Bool) -> Sighting? {
+  claim (result is not none) == rows.any(matches)
   claim if result is some(seen) {
-    seen.count == readings.count(matches) and every reading in readings {
-      if matches(reading) { seen.first <= reading.time.start <= seen.last }
+    seen.count == rows.count(matches) and every row in rows {
+      if matches(row) { seen.first <= row.time.start <= seen.last }
     }
   }
 
-  times = readings.filter(matches).map(reading => reading.time.start)
+  times = rows.filter(matches).map(row => row.time.start)
   Sighting { count: times.size, first: try times.min(), last: try times.max() }
 }
 
