@@ -1,9 +1,16 @@
 # grainlife
 
-Tracks how much safe storage life each layer of a grain bin has used, and projects the days it has
-left. It reads your own table of safe storage days and the logs of one bin, and saves nothing.
+grainlife is a terminal command that tells a farmer how long the grain in a bin will keep. Stored
+grain spoils faster the warmer and wetter it is, so each day uses up a share of its safe storage
+life. You give the command your own table of safe storage days, and logs of the temperature and
+moisture of each layer in one bin. It reports how much life each layer has used, how many days it
+has left, and which layer will run out first. It saves nothing.
 
-Build it with `stet release -o out/grainlife`, and then:
+The rules for charges, forecasts and warnings are proved for any table and any readings. Reading the
+files and wording the report are only tested. The last section says just where that line falls.
+
+## Getting a report
+Build the command with `stet release -o out/grainlife`, and run it on the example files:
 
     $ out/grainlife --table examples/table.csv examples/log.csv --as-of 2026-11-01
     Safe storage life as of 2026-11-01
@@ -19,15 +26,19 @@ Build it with `stet release -o out/grainlife`, and then:
     - floor: 1 reading cooler than the table, on 2026-10-31. Charged as if at the table's edge.
     - middle: gap in the log from 2026-10-11 to 2026-10-31 (20.0 days). The overdue time is charged one step warmer and wetter.
 
+Here the top layer has used 46.5% of its life. If it stays at 48° and 15.6% moisture, the rest will
+last 64.1 days. A bin is judged by its worst layer, so that's what the bin has left too. The
+warnings point out where the figures rest on something that your log or your table doesn't cover.
+
 Without `--as-of` the report is for right now. `--max-gap DAYS` sets how long a reading is good for,
 which is 14 days unless you say. `--interpolate` reads between the table's entries, and
 `--layer NAME` shows only some layers, as described below. You can name several logs.
 
-It exits with 0 if every layer has life left, warnings or not, 1 if a layer is spent, 2 for a bad
-file or option, and 3 if the report couldn't be written.
+The command exits with 0 if every layer has life left, warnings or not, 1 if a layer is spent, 2 for
+a bad file or option, and 3 if the report couldn't be written.
 
 ## The files
-Both are CSV, in UTF-8. Use one temperature unit throughout, either °F or °C.
+The table and the logs are CSV files, in UTF-8. Use one temperature unit throughout, either °F or °C.
 
 **The table** has temperatures down the side, moistures across the top and days in every cell. It's
 refused if warmer or wetter grain would keep longer. The numbers in examples/ are made up, so use a
@@ -45,20 +56,6 @@ have failed.
     time,layer,temperature,moisture
     2026-10-01,top,60,16
     2026-10-11 14:30,top,57,15.5
-
-**A quoted note may have a line end, or four or more commas, but not both.** A cell with both is
-refused, however wide the log is, since it could be two ditto marks (`"`) with a row between them.
-A line end is an LF or a CR.
-
-**A log may also have one `bin` column,** with its heading in any case. A run whose rows name more
-than one bin is refused, in one log or across several, even if a row is later than the report. An
-empty cell names no bin. Other headings, such as `silo`, are still ignored, so two bins that are
-told apart only by such a column are read as one.
-
-**Names** of layers and bins are compared without regard to case, in the logs and for `--layer`.
-Invisible characters (Unicode's default-ignorable ones, such as U+200B) are left out. Then any run
-of white space counts as one space, or as none at either end. A name with nothing left counts as
-empty, which is refused for a layer. A layer is shown as it was first spelled.
 
 ## How time is charged
 Ten days in conditions that allow forty use a quarter of a layer's life. Where something isn't
@@ -138,6 +135,21 @@ all later than the report.
 A name that's in none of the logs is refused. So is a run where none of the named layers has a
 reading by the report's time.
 
+## Bins, names and notes in a log
+**A log may also have one `bin` column,** with its heading in any case. A run whose rows name more
+than one bin is refused, in one log or across several, even if a row is later than the report. An
+empty cell names no bin. Other headings, such as `silo`, are still ignored, so two bins that are
+told apart only by such a column are read as one.
+
+**Names** of layers and bins are compared without regard to case, in the logs and for `--layer`.
+Invisible characters (Unicode's default-ignorable ones, such as U+200B) are left out. Then any run
+of white space counts as one space, or as none at either end. A name with nothing left counts as
+empty, which is refused for a layer. A layer is shown as it was first spelled.
+
+**A quoted note may have a line end, or four or more commas, but not both.** A column of notes is
+ignored, but a cell with both is refused, however wide the log is, since it could be two ditto marks
+(`"`) with a row between them. A line end is an LF or a CR.
+
 ## Limits
 - **Corrections can lower the share.** Nothing is saved, so each report is worked out afresh. New
   rows that are timed from your last report on, or dated that day or later with no time, never lower
@@ -169,13 +181,31 @@ reading by the report's time.
 - **Ditto marks in the `layer` column can still hide a row,** if there's also a short row or a lone
   CR. The report then has a layer with a garbled name.
 
+## Finding your way in the code
+A run goes through these modules of src/, and main.stet ties them together.
+
+| Job | Modules |
+|-|-|
+| Read the table and the logs | table_file, log_file, cells |
+| File one bin's rows under their layers | logbook, names |
+| Merge a layer's rows into readings | history |
+| Find how fast grain uses its life | policy, storage_table, blend, place |
+| Charge and forecast each layer, and find the warnings | assessment, life, layer, bin, warnings |
+| Choose the layers to show, and print them | excerpt, report |
+
+An *entry* is a cell of the table. A *row* is what a log says, and a layer's *readings* are what its
+rows are merged into. A module ends with the rules that it proves, and the lemmas behind those are
+in src/proofs/. The tests in src/end_to_end/ run the whole command, with a file for each rule, and
+src/model.tests is the slow model that they compare it with. To check a change, run `stet prove
+--thorough` and then `stet test --thorough --scripts`.
+
 ## What's proved, and what's tested
 The proofs are for any table and any rows, in any order, with `--interpolate` or without, and for
 runs that finish. They start once the files' text has been read into numbers, and end with the
 figures and warnings that are handed over for printing. **That the printed rows and the bin's line
 show the right layers and figures is only tested.**
 
-**Charging**
+### Proved: charging
 - Each row that's been read is filed under its layer. No row that's filed is below -80° or 1%
   moisture, and every log that's accepted has a row.
 - Rows that name different bins never give a report, in one log or across several.
@@ -200,7 +230,7 @@ show the right layers and figures is only tested.**
 - If grain stayed no warmer or wetter than the readings around a stretch, it's charged at least what
   the table gives for that grain.
 
-**Used life stays used**
+### Proved: used life stays used
 - From one report to a later one, with the same table, gap limit and choice of `--interpolate`, no
   layer drops out, no share falls, and a spent layer or bin stays spent.
 - That holds when you add rows that are timed from the earlier report on, or dated that day or later
@@ -208,7 +238,7 @@ show the right layers and figures is only tested.**
   layer. It doesn't hold for other corrections.
 - Rounding a share for display can't make it fall, or show 100% for a layer that isn't spent.
 
-**The forecast and the bin**
+### Proved: the forecast and the bin
 - The forecast ends in the minute that the life would run out at the latest reading, after the rest
   of today if that reading has just today's date. For a spent layer, it's the minute that it ran
   out.
@@ -219,7 +249,7 @@ show the right layers and figures is only tested.**
 - Once the report is printed, the run ends as spent exactly when a layer is, even one that `--layer`
   leaves out.
 
-**Warnings**
+### Proved: warnings
 - Each wait that's over the gap limit gets a warning, including that of a log that has stopped. So
   every minute of a layer's life with no recent reading is within a warning's dates. A date alone
   is recent from the start of its day until the gap limit after its end.
@@ -229,22 +259,23 @@ show the right layers and figures is only tested.**
   For a blend, it's the shortest life just when no entry with any weight has a next step.
 - A line is printed for every warning, or with `--layer`, for each of the named layers' warnings.
 
-**Showing only some layers**
+### Proved: showing only some layers
 - The figures and warnings that are picked for printing are just those of the named layers, exactly
   as they are for the full report and in the same order. With no `--layer`, all are picked.
 - A name that matches no layer that was read from the logs never gives a report.
 - If any warning is left out, its layer is among those picked for naming, and a line goes to
   standard error. That the line has those names is only tested.
 
-**Only tested**
-- Reading the files, the options and the clock, including which times are a date alone.
-- Which names count as the same or as empty, and so that invisible characters and spaces change no figure.
-- That good files and good `--layer` names aren't refused.
-- Ties, and the order of the layers.
-- That a late start's warning reaches the report, and that no warning is a false alarm.
-- The printed text: the rows, the bin's line, what each warning and message says, and that nothing
-  more is printed.
-- The numbers of the exit codes.
+### Only tested
+- Reading the files, the options and the clock is only tested, including which times are a date
+  alone, and that good files and good `--layer` names aren't refused.
+- Only tests check which names count as the same or as empty, and so that invisible characters and
+  spaces change no figure.
+- Ties, the order of the layers and the numbers of the exit codes are only tested.
+- Only tests check that a late start's warning reaches the report, and that no warning is a false
+  alarm.
+- The printed text is only tested: the rows, the bin's line, what each warning and message says, and
+  that nothing more is printed.
 
 The whole report is compared with an independent model in exact fractions. That's done on generated
 tables of up to 5 by 5 entries, and logs of up to six layers that mix times with dates alone and can
@@ -252,5 +283,5 @@ span many months. A blend's rounding may cost a minute that the exact model keep
 comparison allows for just that. The command is also run on a year of hourly readings for 100
 layers, with `--interpolate` and without, and a year of readings a minute apart for one.
 
-Checked on every run, and not proved: that the table which was read is full and in order, and never
-gives worse grain more days.
+Every run checks that the table which was read is full and in order, and never gives worse grain
+more days. That isn't proved.
