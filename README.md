@@ -6,8 +6,9 @@ life. You give the command your own table of safe storage days, and logs of the 
 moisture of each layer in one bin. It reports how much life each layer has used, how many days it
 has left, and which layer will run out first. It saves nothing.
 
-The rules for charges, forecasts and warnings are proved for any table and any readings. Reading the
-files and wording the report are only tested. The last section says just where that line falls.
+It's proved that time is charged as described below, that used life stays used, that a bin is judged
+by its worst layer, and that gaps and readings beyond the table get warnings. Reading the files and
+wording the report are only tested. The last section says just what the proofs cover.
 
 ## Getting a report
 Build the command with `stet release -o out/grainlife`, and run it on the example files:
@@ -38,7 +39,7 @@ The command exits with 0 if every layer has life left, warnings or not, 1 if a l
 a bad file or option, and 3 if the report couldn't be written.
 
 ## The files
-The table and the logs are CSV files, in UTF-8. Use one temperature unit throughout, either °F or °C.
+The table and the logs are CSV, in UTF-8. Use one temperature unit throughout, either °F or °C.
 
 **The table** has temperatures down the side, moistures across the top and days in every cell. It's
 refused if warmer or wetter grain would keep longer. The numbers in examples/ are made up, so use a
